@@ -1,0 +1,2 @@
+# The glue needs no packages, only the old module.
+# files: old/langsim.py

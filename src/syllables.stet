@@ -1,0 +1,41 @@
+// Syllable division, which is kept from the old module. syllables.py answers the port.
+
+// A handle to the vowels and onsets, so that they cross to Python only once.
+pub foreign type Divider
+
+pub port Syllables {
+  Divider.new(vowels: [Text], onsets: [List<Text>]) readonly -> Divider
+
+  // Returns the positions at which the second and later syllables begin.
+  Divider.breaks(self, sounds: [Text]) readonly -> List<Size>
+    guarded claim result.is_sorted() and result.all(at => 0 < at < sounds.size)
+}
+
+// A word as it's pronounced at one time. Only this module can make one, so its breaks can't be left
+// over from before a rewrite.
+pub type Form { pub readonly sounds: List<Text>, breaks: List<Size> }
+
+pub fn Divider.divide(self, take sounds: List<Text>) -> Form {
+  claim result.sounds == old sounds
+
+  breaks = @breaks(sounds)
+  Form { sounds, breaks }
+}
+
+// Gap 0 is before the first sound, and the last gap is after the last sound.
+pub fn Form.is_word_edge(self, gap: Int) -> Bool { gap == 0 or gap == @sounds.size }
+
+pub fn Form.is_syllable_edge(self, gap: Int) -> Bool {
+  @is_word_edge(gap) or @breaks.any(at => at == gap)
+}
+
+pub fn Form.syllables(self) -> List<[Text]> {
+  var syllables = List<[Text]>(), start = 0
+  for end in @breaks {
+    syllables.push(@sounds[start..end])
+    start = end
+  }
+
+  if not @sounds.is_empty() { syllables.push(@sounds[start..]) }
+  syllables
+}
