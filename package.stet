@@ -5,3 +5,4 @@ limits src/main.stet
   may read args
 
 foreign src/syllables sandboxed
+foreign src/old_simulator sandboxed

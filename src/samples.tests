@@ -19,3 +19,49 @@ pub fn form(spelling: Str) -> Form {
   sounds = phonology().read(spelling) else panic("the test's word can be read")
   phonology().divider().divide(sounds)
 }
+
+// The same sounds, as the top of a history file.
+pub const declarations = "vowels a e i\nconsonants p t k b d g s r\nonsets tr\nlanguage Old\n"
+
+// Generated changes and words use few sounds, so that they often meet.
+pub type Letter = a | e | t | r
+
+pub table Rewrite | text: Str {
+  raise           | "a > e"
+  lower           | "V > a"
+  exchange        | `{a e} > {e a}`
+  harden          | "r > t"
+  vocalize        | "C > a"
+  drop_vowel      | "V > 0"
+  drop_consonant  | "C > 0"
+  drop_pair       | "C V > 0"
+  add_vowel       | "0 > e"
+  add_consonant   | "0 > t"
+  add_syllable    | "0 > r a"
+  double          | "a > a a"
+  break_up        | "t > r e t"
+  merge           | "V V > e"
+  simplify        | "C C > t"
+  reorder         | "t r > r t"
+}
+
+pub table Neighbor | text: Str {
+  anything         | ""
+  vowel            | "V"
+  consonant        | "C"
+  e                | "e"
+  t                | "t"
+  word_edge        | "#"
+  syllable_edge    | "."
+  open_syllable    | "V . C"
+}
+
+pub data Rule { rewrite: Rewrite, before: Neighbor, after: Neighbor }
+
+pub fn Rule.text(self) -> Text { "{@rewrite.text} / {@before.text} _ {@after.text}" }
+
+// These are short because each change can double a word's length.
+pub type Rules = List<Rule> where it.size <= 5
+pub type Word = List<Letter> where 1 <= it.size <= 8
+
+pub fn spelling(word: Word) -> Text { word.map(letter => letter.name).join("") }
