@@ -72,14 +72,14 @@ class Rule:
                 items.append([s for name in names for s in self.phonology.classes.get(name, [name])])
         return items
 
-    def fits(self, items, word, at):
+    def fits(self, items, word, at, edge):
+        """`edge` is the end of the word that these items face: 0 or its length."""
         for item in items:
-            at_edge = at in (0, len(word))
             if item == "#":
-                if not at_edge:
+                if at != edge:
                     return False
             elif item == ".":
-                if not at_edge and at not in self.phonology.breaks(word):
+                if not word or at not in [edge, *self.phonology.breaks(word)]:
                     return False
             elif at < len(word) and word[at] in item:
                 at += 1
@@ -90,7 +90,9 @@ class Rule:
     def replacement(self, word, at):
         """Returns what the target at this position turns into, or None if it stays as it is."""
         start = at - sum(isinstance(item, list) for item in self.before)
-        if start < 0 or not self.fits(self.before + self.target + self.after, word, start):
+        if start < 0 or not self.fits(self.before, word, start, edge=0):
+            return None
+        if not self.fits(self.target + self.after, word, at, edge=len(word)):
             return None
         old = word[at : at + len(self.target)]
         new = [

@@ -1,7 +1,7 @@
 // A sound change, and the places in a word where it can apply.
 import ./syllables { Form }
 
-pub type Context = one_of(List<Text>) | word_edge | syllable_edge
+pub type Context = one_of(List<Text>) | word_start | word_end | syllable_start | syllable_end
 
 pub type Output =
   | sound(Text)
@@ -31,8 +31,10 @@ fn fits(contexts: [Context], form: Form, start: Size) -> Bool {
   var at = start
   for context in contexts {
     match context {
-      :word_edge => if not form.is_word_edge(at) { return false }
-      :syllable_edge => if not form.is_syllable_edge(at) { return false }
+      :word_start => if at != 0 { return false }
+      :word_end => if at != form.sounds.size { return false }
+      :syllable_start => if not form.starts_syllable(at) { return false }
+      :syllable_end => if not form.ends_syllable(at) { return false }
       :one_of(sounds) => {
         if at >= form.sounds.size or not sounds.has(form.sounds[at]) { return false }
         at += 1

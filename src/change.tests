@@ -23,6 +23,13 @@ test "an insertion's sites are gaps" {
   expect found("∅>e/#_s C", "stast") == "0e"
 }
 
+test "an edge before the _ is a start, and one after it is an end" {
+  expect found("0 > e / # _", "tata") == "0e"
+  expect found("0 > e / _ #", "tata") == "4e"
+  expect found("0 > e / . _", "tata") == "0e 2e"
+  expect found("0 > e / _ .", "tata") == "2e 4e"
+}
+
 test "sites may overlap" { expect found("a a > e", "aaa") == "0e 1e" }
 
 test "a match that changes nothing isn't a site" { expect found("V > a", "pate") == "3a" }

@@ -42,14 +42,17 @@ fn spaced_out(text: Str) -> Text {
   spaced
 }
 
-fn Notation.read_contexts(self, text: Str) -> List<Context> {
+// An edge before the _ is where a word or a syllable starts, and one after it is where one ends.
+type Side = before | after
+
+fn Notation.read_contexts(self, text: Str, side: Side) -> List<Context> {
   spaced = spaced_out(text)
   tokens = spaced.words().list()
   var contexts = List<Context>(), at = 0
   while at < tokens.size {
     match tokens[at] {
-      "#" => contexts.push(:word_edge)
-      "." => contexts.push(:syllable_edge)
+      "#" => contexts.push(if side == :before { :word_start } else { :word_end })
+      "." => contexts.push(if side == :before { :syllable_start } else { :syllable_end })
       "\{" => {
         size = tokens[at + 1..].find("}") else fail Mistake { message: "a \{ isn't closed" }
         if size == 0 {
@@ -69,13 +72,13 @@ fn Notation.read_contexts(self, text: Str) -> List<Context> {
 }
 
 // Reads one side of the arrow.
-fn Notation.read_side(self, text: Str) -> List<List<Text>> {
+fn Notation.read_sounds(self, text: Str) -> List<List<Text>> {
   if is_nothing(text.trim()) { return [] }
   if text.is_blank() {
     fail Mistake { message: "a side of > is empty; write 0 for nothing" }
   }
 
-  @read_contexts(text).map(context => {
+  @read_contexts(text, :before).map(context => {
     :one_of(sounds) = context else fail Mistake { message: "# and . can only come after the /" }
     sounds
   })
@@ -103,13 +106,19 @@ pub fn Notation.read_change(self, name: Str, text: Str) -> Change {
   (before, some(after)) = (environment else "_").cut('_')
     else fail Mistake { message: "an environment needs a _" }
 
-  target = @read_side(left)
+  target = @read_sounds(left)
   var outputs = List<Output>()
-  for at, sounds in @read_side(right) {
+  for at, sounds in @read_sounds(right) {
     outputs.push(output(sounds, target.get(at).map(t => t[..])))
   }
 
   if target.is_empty() and outputs.is_empty() { fail Mistake { message: "0 > 0 changes nothing" } }
 
-  Change { name, target, outputs, before: @read_contexts(before), after: @read_contexts(after) }
+  Change {
+    name,
+    target,
+    outputs,
+    before: @read_contexts(before, :before),
+    after: @read_contexts(after, :after),
+  }
 }

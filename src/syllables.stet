@@ -23,10 +23,12 @@ pub fn Divider.divide(self, take sounds: List<Text>) -> Form {
 }
 
 // Gap 0 is before the first sound, and the last gap is after the last sound.
-pub fn Form.is_word_edge(self, gap: Int) -> Bool { gap == 0 or gap == @sounds.size }
+pub fn Form.starts_syllable(self, gap: Size) -> Bool {
+  gap < @sounds.size and (gap == 0 or @breaks.has(gap))
+}
 
-pub fn Form.is_syllable_edge(self, gap: Int) -> Bool {
-  @is_word_edge(gap) or @breaks.any(at => at == gap)
+pub fn Form.ends_syllable(self, gap: Size) -> Bool {
+  gap > 0 and (gap == @sounds.size or @breaks.has(gap))
 }
 
 pub fn Form.syllables(self) -> List<[Text]> {

@@ -34,6 +34,8 @@ class OldModule(unittest.TestCase):
             ("papape", "a > e / _ C e", "papepe"),
             ("aptatra", "C > 0 / _ .", "atatra"),
             ("sta", "0 > e / # _ s C", "esta"),
+            ("ta", "0 > e / # _", "eta"),
+            ("tata", "0 > s / _ .", "tastas"),
             ("ta", "0 > e", "eteae"),
             ("aa", "a > a a", "aaaa"),
             ("aska", "s k > k s", "aksa"),
