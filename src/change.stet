@@ -23,6 +23,12 @@ pub fn Site.is_insertion(self) -> Bool { @start == @end }
 // Two sites overlap if they share a sound, if both fill the same gap, or if one fills a gap inside
 // the other.
 pub fn Site.overlaps(self, other: Site) -> Bool {
+  claim every sound: Int {
+    if @start <= sound < @end and other.start <= sound < other.end { result }
+  }
+
+  claim if @start == other.start and @end == other.end { result }
+
   if @is_insertion() and other.is_insertion() { return @start == other.start }
   @start < other.end and other.start < @end
 }
@@ -79,8 +85,18 @@ pub fn Change.site_at(self, form: Form, start: Size) -> Site? {
 
 // Returns every site from left to right, including those that overlap.
 pub fn Change.sites(self, form: Form) -> List<Site> {
+  claim every site in result { @site_at(form, site.start) == site }
+  claim every start in 0..form.sounds.size + 1 {
+    if @site_at(form, start) is some(site) { result.has(site) }
+  }
+
   var sites = List<Site>()
-  for start in 0..=form.sounds.size {
+  for start in 0..form.sounds.size + 1 {
+    invariant every site in sites { @site_at(form, site.start) == site }
+    invariant every earlier in 0..start {
+      if @site_at(form, earlier) is some(site) { sites.has(site) }
+    }
+
     if @site_at(form, start) is some(site) { sites.push(site) }
   }
 
