@@ -1,0 +1,141 @@
+// A language's history: its dialects, their words, and which changes reach each word. Nothing is
+// rewritten here, so both modes get the same changes for each word.
+import ./change { Change }
+import ./phonology { Phonology }
+
+pub data DatedChange { century: Int, change: Change }
+
+pub data Word {
+  gloss: Text,
+  sounds: List<Text>,
+  borrowed_in: Int?,   // This is none if the word was there from the start.
+  first_change: Size,  // How many changes its dialect had been through when it arrived.
+}
+
+data Ancestor { name: Text, left_in: Int }
+
+pub type Dialect {
+  pub readonly name: Text,
+  pub readonly words: List<Word> = [],
+  changes: List<DatedChange> = [],
+  ancestors: List<Ancestor> = [],  // The oldest is first.
+}
+  claim every word in @words { word.first_change <= @changes.size }
+
+  // A borrowed word never meets a change from an earlier century.
+  claim every word in @words {
+    every at in word.first_change..@changes.size { is_by(word.borrowed_in, @changes[at].century) }
+  }
+
+// Whether a date is no later than another. None is the time before the first century.
+spec fn is_by(date: Int?, limit: Int?) -> Bool {
+  date is not some(century) or (limit is some(last) and century <= last)
+}
+
+// The changes that a word goes through, in order.
+pub fn Dialect.changes_for(self, word: Size) -> [DatedChange] {
+  require word < @words.size
+
+  @changes[@words[word].first_change..]
+}
+
+// What this dialect, or the one that it came from, was called at the end of a century.
+pub fn Dialect.name_in(self, century: Int?) -> Str {
+  @ancestors.first_where(ancestor => century is not some(then) or then < ancestor.left_in)?.name
+    else @name
+}
+
+fn Dialect.add_word(edit self, take gloss: Text, take sounds: List<Text>, century: Int?) {
+  @words.push(Word { gloss, sounds, borrowed_in: century, first_change: @changes.size })
+}
+
+fn Dialect.add_change(edit self, take dated: DatedChange) {
+  proved require every word in @words { is_by(word.borrowed_in, dated.century) }
+
+  @changes.push(dated)
+}
+
+pub type History {
+  pub readonly phonology: Phonology,
+  pub readonly dialects: List<Dialect>,  // The original language is first.
+  pub readonly century: Int? = none,
+}
+  claim every dialect in @dialects {
+    every word in dialect.words { is_by(word.borrowed_in, @century) }
+  }
+
+pub fn History.new(take phonology: Phonology, take language: Text) -> History {
+  History { phonology, dialects: [Dialect { name: language }] }
+}
+
+pub fn History.find(self, name: Str) -> Size? { @dialects.find_where(each => each.name == name) }
+
+// Returns false unless the century is later than the last one.
+pub fn History.begin_century(edit self, century: Int) -> Bool {
+  claim result == (old @century is not some(last) or last < century)
+  claim @century == if result { century } else { old @century }
+  claim identical(@dialects, old @dialects)
+
+  if @century is some(last) and last >= century { return false }
+  @century = century
+  true
+}
+
+spec fn changes_only(dialect: Int, before: [Dialect], after: [Dialect]) -> Bool {
+  after.size == before.size
+    and every other in 0..before.size { other == dialect or identical(after[other], before[other]) }
+}
+
+// Once the first century has begun, the word is a borrowed one.
+pub fn History.add_word(edit self, dialect: Size, gloss: Str, sounds: [Text]) {
+  require dialect < @dialects.size
+  spec before = old @dialects[dialect]
+
+  claim changes_only(dialect, old @dialects, @dialects)
+
+  // None of the changes so far reaches the new word, even those of its own century.
+  claim @dialects[dialect].words.size == before.words.size + 1
+  claim @dialects[dialect].changes_for(before.words.size).is_empty()
+  claim every word in 0..before.words.size {
+    identical(@dialects[dialect].changes_for(word), before.changes_for(word))
+  }
+
+  @dialects[dialect].add_word(gloss, sounds, @century)
+}
+
+pub fn History.add_change(edit self, dialect: Size, change: Change) {
+  require dialect < @dialects.size and @century is not none
+  spec before = old @dialects[dialect]
+
+  // A change in one dialect never alters another.
+  claim changes_only(dialect, old @dialects, @dialects)
+
+  // It reaches every word of its own dialect, after all the earlier changes.
+  claim @dialects[dialect].words == before.words
+  claim if @century is some(century) {
+    every word in 0..before.words.size {
+      identical(
+        @dialects[dialect].changes_for(word),
+        before.changes_for(word) + [DatedChange { century, change }],
+      )
+    }
+  }
+
+  century = @century else panic("a century has begun")
+  @dialects[dialect].add_change(DatedChange { century, change })
+}
+
+// The new dialect starts with its parent's words and their past, and the parent goes on.
+pub fn History.split(edit self, parent: Size, name: Str) {
+  require parent < @dialects.size and @century is not none
+  spec count = old @dialects.size
+
+  claim @dialects.size == count + 1 and identical(@dialects[..count], old @dialects)
+  claim @dialects[count].words == @dialects[parent].words
+  claim identical(@dialects[count].changes, @dialects[parent].changes)
+
+  left_in = @century else panic("a century has begun")
+  source = @dialects[parent]
+  ancestors = source.ancestors + [Ancestor { name: source.name, left_in }]
+  @dialects.push(Dialect { ..source, name, ancestors })
+}
