@@ -1,0 +1,166 @@
+// Reads a history file. README.md describes its lines.
+import unicode
+import ./history { History }
+import ./notation { Mistake, Notation }
+import ./phonology { Phonology }
+
+pub data BadHistory { line: Int, message: Text }
+
+fn mistake(take message: Text) -> Mistake { Mistake { message } }
+
+table usage(keyword: Str) -> Str? {
+  "vowels"     => "vowels SOUND..."
+  "consonants" => "consonants SOUND..."
+  "class"      => "class NAME = SOUND..."
+  "onsets"     => "onsets CLUSTER..."
+  "language"   => "language NAME"
+  "word"       => "word SPELLING GLOSS"
+  "century"    => "century NUMBER"
+  "change"     => "change DIALECT NAME: RULE"
+  "borrow"     => "borrow DIALECT SPELLING GLOSS"
+  "split"      => "split DIALECT from DIALECT"
+  else         => none
+}
+
+fn misshapen(keyword: Str) -> Mistake {
+  mistake(
+    if usage(keyword) is some(shape) {
+      "expected: {shape}"
+    } else {
+      "no line begins with '{keyword}'"
+    }
+  )
+}
+
+fn is_declaration(keyword: Str) -> Bool {
+  keyword is "vowels" | "consonants" | "class" | "onsets" | "language"
+}
+
+fn check_new_name(names: Notation, name: Str) {
+  if notation.is_nothing(name)
+      or name.bytes.any(byte => byte == '-' or notation.punctuation.has(byte)) {
+    fail mistake("'{name}' can't name a sound or a class")
+  }
+
+  if names.phonology.has(name) or names.class(name) is not none {
+    fail mistake("'{name}' is already a sound or a class")
+  }
+}
+
+fn read_spelling(phonology: Phonology, spelling: Str) -> List<Text> {
+  phonology.read(spelling) else fail mistake("'{spelling}' isn't made of the declared sounds")
+}
+
+// Reads a line of the first part. That ends with the language's line, which starts the history.
+fn declare(edit names: Notation, keyword: Str, rest: [Str]) -> History? {
+  match (keyword, rest) {
+    ("vowels" | "consonants", [_, ..]) => for sound in rest {
+      check_new_name(names, sound)
+      edit sounds = if keyword == "vowels" {
+        names.phonology.vowels
+      } else {
+        names.phonology.consonants
+      }
+
+      sounds.push(sound)
+    }
+    ("class", [name, "=", _, ..]) => {
+      check_new_name(names, name)
+      sounds = names.expand(rest[2..])
+      if sounds.is_empty() { fail mistake("'{name}' has no sounds") }
+      names.classes[name] = sounds
+    }
+    ("onsets", [_, ..]) => for spelling in rest {
+      cluster = read_spelling(names.phonology, spelling)
+      if cluster.any(sound => names.phonology.vowels.has(sound)) {
+        fail mistake("the onset '{spelling}' has a vowel in it")
+      }
+
+      names.phonology.onsets.push(cluster)
+    }
+    ("language", [name]) => {
+      if names.phonology.vowels.is_empty() or names.phonology.consonants.is_empty() {
+        fail mistake("vowels and consonants have to be declared before the language")
+      }
+
+      return History.new(names.phonology, name)
+    }
+    else => {
+      if is_declaration(keyword) or usage(keyword) is none { fail misshapen(keyword) }
+      fail mistake("'{keyword}' has to come after the language's line")
+    }
+  }
+
+  none
+}
+
+fn find_dialect(history: History, name: Str) -> Size {
+  history.find(name) else fail mistake("there's no dialect named '{name}' yet")
+}
+
+// Reads a line of the second part.
+fn record(edit history: History, names: Notation, keyword: Str, rest: [Str]) {
+  if is_declaration(keyword) {
+    fail mistake("'{keyword}' can't come after the language's line")
+  }
+
+  if keyword is "change" | "borrow" | "split" and history.century is none {
+    fail mistake("'{keyword}' has to come after a century's line")
+  }
+
+  match (keyword, rest) {
+    ("word", [spelling, _, ..]) => {
+      if history.century is not none {
+        fail mistake("after the first century's line, use 'borrow'")
+      }
+
+      history.add_word(0, rest[1..].join(" "), read_spelling(names.phonology, spelling))
+    }
+    ("century", [number]) => {
+      century = number.to_int() else fail misshapen(keyword)
+      if not history.begin_century(century) {
+        fail mistake("each century has to be later than the one before")
+      }
+    }
+    ("change", [dialect, _, ..]) => {
+      text = rest[1..].join(" ")
+      (name, some(rule)) = text.cut(':') else fail misshapen(keyword)
+      if name.is_blank() { fail misshapen(keyword) }
+      history.add_change(find_dialect(history, dialect), names.read_change(name.trim(), rule))
+    }
+    ("borrow", [dialect, spelling, _, ..]) => {
+      sounds = read_spelling(names.phonology, spelling)
+      history.add_word(find_dialect(history, dialect), rest[2..].join(" "), sounds)
+    }
+    ("split", [name, "from", parent]) => {
+      if history.find(name) is not none { fail mistake("there's already a dialect named '{name}'") }
+      history.split(find_dialect(history, parent), name)
+    }
+    else => fail misshapen(keyword)
+  }
+}
+
+pub fn read(text: Str) -> History {
+  var names = Notation { phonology: Phonology {} }, started: History? = none
+  lines = text.trim_prefix("\u{feff}").lines()
+  for index, line in lines {
+    {
+      if line.char_list().any(char => char != '\t' and char.is_unsafe_to_print()) {
+        fail mistake("the line has a control character in it")
+      }
+
+      words = unicode.words(line)
+      keyword = words.first() else continue
+      if keyword.starts_with("#") { continue }
+      if edit started is some(history) {
+        record(edit history, names, keyword, words[1..])
+      } else {
+        started = declare(edit names, keyword, words[1..])
+      }
+    } catch e {
+      fail BadHistory { line: index + 1, message: e.message }
+    }
+  }
+
+  started else fail BadHistory { line: lines.size + 1, message: "the file ends with no language" }
+}

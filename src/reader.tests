@@ -1,0 +1,81 @@
+import tasks
+import ./samples
+
+const every_line = """
+  # A comment.
+  vowels a a:
+  consonants p t
+  consonants th r
+  class Stop = p t
+  onsets tr
+
+  language Old
+  word tha:pa running   water
+  century -2
+  change Old final loss: a: > 0 / Stop _ #
+  split New from Old
+  century 1
+  borrow New tra salt
+  """
+
+test "every kind of line is read" {
+  history =
+    read(each(every_line, "\u{feff}{every_line.replace("\n", "\r\n").replace(" ", "\u{a0}")}"))
+  expect history.phonology.onsets == [["t", "r"]]
+  expect history.dialects.map(dialect => dialect.name) == ["Old", "New"]
+
+  dialect = history.dialects[1]
+  expect dialect.words.map(word => (word.gloss, word.borrowed_in))
+    == [("running water", none), ("salt", 1)]
+  expect dialect.words[0].sounds == ["th", "a:", "p", "a"]
+  expect dialect.changes_for(0).map(dated => (dated.century, dated.change.name))
+    == [(-2, "final loss")]
+}
+
+fn refusal(text: Str) -> Text {
+  _ = read(text) catch e { return "{e.line}: {e.message}" }
+  "accepted"
+}
+
+test "mistakes among the declarations" {
+  expect refusal("") == "1: the file ends with no language"
+  expect refusal("\nvowel a") == "2: no line begins with 'vowel'"
+  expect refusal("vowels") == "1: expected: vowels SOUND..."
+  expect refusal("vowels a a") == "1: 'a' is already a sound or a class"
+  expect refusal("vowels a\nclass V = a") == "2: 'V' is already a sound or a class"
+  expect refusal("vowels 0") == "1: '0' can't name a sound or a class"
+  expect refusal("vowels a-i") == "1: 'a-i' can't name a sound or a class"
+  expect refusal("vowels a #") == "1: '#' can't name a sound or a class"
+  expect refusal("class High = V") == "1: 'High' has no sounds"
+  expect refusal("vowels a\nonsets a") == "2: the onset 'a' has a vowel in it"
+  expect refusal("vowels a\nlanguage Old")
+    == "2: vowels and consonants have to be declared before the language"
+  expect refusal("century 1") == "1: 'century' has to come after the language's line"
+  expect refusal("vowels \x1b") == "1: the line has a control character in it"
+}
+
+test "mistakes among the events" {
+  top = samples.declarations
+  expect refusal("{top}vowels o") == "5: 'vowels' can't come after the language's line"
+  expect refusal("{top}word pa") == "5: expected: word SPELLING GLOSS"
+  expect refusal("{top}word po sun") == "5: 'po' isn't made of the declared sounds"
+  expect refusal("{top}split New from Old") == "5: 'split' has to come after a century's line"
+  expect refusal("{top}century 99999999999999999999") == "5: expected: century NUMBER"
+
+  dated = "{top}century 1\n"
+  expect refusal("{dated}century 1") == "6: each century has to be later than the one before"
+  expect refusal("{dated}word pa sun") == "6: after the first century's line, use 'borrow'"
+  expect refusal("{dated}borrow New pa sun") == "6: there's no dialect named 'New' yet"
+  expect refusal("{dated}split Old from Old") == "6: there's already a dialect named 'Old'"
+  expect refusal("{dated}change Old p > b") == "6: expected: change DIALECT NAME: RULE"
+  expect refusal("{dated}change Old : p > b") == "6: expected: change DIALECT NAME: RULE"
+  expect refusal("{dated}change Old voicing: p > x") == "6: 'x' isn't a sound or a class"
+}
+
+// Changes one byte of a valid history, or cuts the history off there.
+test "a damaged history is read or refused" (position: u16, new_byte: u8?) {
+  var input = copy every_line.bytes
+  index = Int(position) % input.size
+  if new_byte is some(byte) { input[index] = byte } else { input.truncate(index) }
+  _ = tasks.isolated(limits: tasks.Limits { cpu: :total(1s) }, () => refusal(input.utf8_lossy()))
+}
