@@ -9,6 +9,7 @@ pub type Output =
 
 pub data Change {
   name: Text,
+  century: Int,
   target: List<List<Text>>,  // The sounds that each position accepts. An insertion has none.
   outputs: List<Output>,
   before: List<Context>,

@@ -3,8 +3,6 @@
 import ./change { Change }
 import ./phonology { Phonology }
 
-pub data DatedChange { century: Int, change: Change }
-
 pub data Word {
   gloss: Text,
   sounds: List<Text>,
@@ -17,7 +15,7 @@ data Ancestor { name: Text, left_in: Int }
 pub type Dialect {
   pub readonly name: Text,
   pub readonly words: List<Word> = [],
-  changes: List<DatedChange> = [],
+  changes: List<Change> = [],
   ancestors: List<Ancestor> = [],  // The oldest is first.
 }
   claim every word in @words { word.first_change <= @changes.size }
@@ -33,7 +31,7 @@ spec fn is_by(date: Int?, limit: Int?) -> Bool {
 }
 
 // The changes that a word goes through, in order.
-pub fn Dialect.changes_for(self, word: Size) -> [DatedChange] {
+pub fn Dialect.changes_for(self, word: Size) -> [Change] {
   require word < @words.size
 
   @changes[@words[word].first_change..]
@@ -49,10 +47,10 @@ fn Dialect.add_word(edit self, take gloss: Text, take sounds: List<Text>, centur
   @words.push(Word { gloss, sounds, borrowed_in: century, first_change: @changes.size })
 }
 
-fn Dialect.add_change(edit self, take dated: DatedChange) {
-  proved require every word in @words { is_by(word.borrowed_in, dated.century) }
+fn Dialect.add_change(edit self, take change: Change) {
+  proved require every word in @words { is_by(word.borrowed_in, change.century) }
 
-  @changes.push(dated)
+  @changes.push(change)
 }
 
 pub type History {
@@ -104,7 +102,7 @@ pub fn History.add_word(edit self, dialect: Size, gloss: Str, sounds: [Text]) {
 }
 
 pub fn History.add_change(edit self, dialect: Size, change: Change) {
-  require dialect < @dialects.size and @century is not none
+  require dialect < @dialects.size and @century == change.century
   spec before = old @dialects[dialect]
 
   // A change in one dialect never alters another.
@@ -112,17 +110,11 @@ pub fn History.add_change(edit self, dialect: Size, change: Change) {
 
   // It reaches every word of its own dialect, after all the earlier changes.
   claim @dialects[dialect].words == before.words
-  claim if @century is some(century) {
-    every word in 0..before.words.size {
-      identical(
-        @dialects[dialect].changes_for(word),
-        before.changes_for(word) + [DatedChange { century, change }],
-      )
-    }
+  claim every word in 0..before.words.size {
+    identical(@dialects[dialect].changes_for(word), before.changes_for(word) + [change])
   }
 
-  century = @century else panic("a century has begun")
-  @dialects[dialect].add_change(DatedChange { century, change })
+  @dialects[dialect].add_change(change)
 }
 
 // The new dialect starts with its parent's words and their past, and the parent goes on.

@@ -1,7 +1,7 @@
 import ./samples
 
 fn History.reaching(self, dialect: Size, word: Size) -> List<Text> {
-  @dialects[dialect].changes_for(word).map(dated => "{dated.century}: {dated.change.name}")
+  @dialects[dialect].changes_for(word).map(change => "{change.century}: {change.name}")
 }
 
 fn started() -> History {
@@ -25,8 +25,8 @@ test "dialects share what came before their split, and nothing after it" {
   history.add_change(0, samples.change("p > b"))
   expect history.begin_century(2)
   history.split(0, "New")
-  history.add_change(0, samples.change("a > e"))
-  history.add_change(1, samples.change("a > i"))
+  history.add_change(0, samples.change("a > e", 2))
+  history.add_change(1, samples.change("a > i", 2))
   history.add_word(1, "salt", ["p", "i"])
   expect history.reaching(0, 0) == ["1: p > b", "2: a > e"]
   expect history.reaching(1, 0) == ["1: p > b", "2: a > i"]

@@ -100,7 +100,7 @@ fn output(sounds: [Text], target: [Text]?) -> Output {
   :paired(pairs)
 }
 
-pub fn Notation.read_change(self, name: Str, text: Str) -> Change {
+pub fn Notation.read_change(self, name: Str, century: Int, text: Str) -> Change {
   (rewrite, environment) = text.cut('/')
   (left, some(right)) = rewrite.cut('>') else fail Mistake { message: "a change needs a >" }
   (before, some(after)) = (environment else "_").cut('_')
@@ -116,6 +116,7 @@ pub fn Notation.read_change(self, name: Str, text: Str) -> Change {
 
   Change {
     name,
+    century,
     target,
     outputs,
     before: @read_contexts(before, :before),

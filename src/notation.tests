@@ -27,5 +27,5 @@ test "a class can be named, and can stand inside braces" {
     classes: Map.of_pairs([("Lip", ["p", "b"])]),
   }
 
-  expect notation.read_change("", `{Lip V} > s`).target == [["p", "b", "a", "e", "i"]]
+  expect notation.read_change("", 1, `{Lip V} > s`).target == [["p", "b", "a", "e", "i"]]
 }

@@ -126,7 +126,9 @@ fn record(edit history: History, names: Notation, keyword: Str, rest: [Str]) {
       text = rest[1..].join(" ")
       (name, some(rule)) = text.cut(':') else fail misshapen(keyword)
       if name.is_blank() { fail misshapen(keyword) }
-      history.add_change(find_dialect(history, dialect), names.read_change(name.trim(), rule))
+      century = history.century else panic("a century has begun")
+      change = names.read_change(name.trim(), century, rule)
+      history.add_change(find_dialect(history, dialect), change)
     }
     ("borrow", [dialect, spelling, _, ..]) => {
       sounds = read_spelling(names.phonology, spelling)

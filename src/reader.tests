@@ -28,8 +28,7 @@ test "every kind of line is read" {
   expect dialect.words.map(word => (word.gloss, word.borrowed_in))
     == [("running water", none), ("salt", 1)]
   expect dialect.words[0].sounds == ["th", "a:", "p", "a"]
-  expect dialect.changes_for(0).map(dated => (dated.century, dated.change.name))
-    == [(-2, "final loss")]
+  expect dialect.changes_for(0).map(change => (change.century, change.name)) == [(-2, "final loss")]
 }
 
 fn refusal(text: Str) -> Text {

@@ -13,7 +13,9 @@ pub fn phonology() -> Phonology {
 }
 
 // The change is named by its notation.
-pub fn change(text: Str) -> Change { Notation { phonology: phonology() }.read_change(text, text) }
+pub fn change(text: Str, century: Int = 1) -> Change {
+  Notation { phonology: phonology() }.read_change(text, century, text)
+}
 
 pub fn form(spelling: Str) -> Form {
   sounds = phonology().read(spelling) else panic("the test's word can be read")
