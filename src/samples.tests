@@ -67,3 +67,43 @@ pub type Rules = List<Rule> where it.size <= 5
 pub type Word = List<Letter> where 1 <= it.size <= 8
 
 pub fn spelling(word: Word) -> Text { word.map(letter => letter.name).join("") }
+
+pub table Name | text: Str {
+  original     | "Old"
+  north        | "North"
+  south        | "South"
+}
+
+pub type Event = next_century | change(Name, Rule) | borrow(Name, Word) | split(Name, Name)
+
+// This is short for the same reason as Rules.
+pub type Events = List<Event> where it.size <= 12
+
+// Writes a history file. It leaves out a split that can't happen, and any other event in a dialect
+// that doesn't exist yet happens in the original language.
+pub fn history(events: [Event]) -> Text {
+  var text = "{declarations}word atreta sun\nword taart moon\ncentury 1\n"
+  var century = 1, dialects: List<Name> = [:original]
+  for event in events {
+    match event {
+      :next_century => {
+        century += 1
+        text.add("century {century}\n")
+      }
+      :change(name, rule) => {
+        text.add("change {existing(name, dialects)} {rule.rewrite.name}: {rule.text()}\n")
+      }
+      :borrow(name, word) => text.add("borrow {existing(name, dialects)} {spelling(word)} loan\n")
+      :split(name, parent) => if not dialects.has(name) {
+        text.add("split {name.text} from {existing(parent, dialects)}\n")
+        dialects.push(name)
+      }
+    }
+  }
+
+  text
+}
+
+fn existing(name: Name, dialects: [Name]) -> Text {
+  if dialects.has(name) { name.text } else { Name.original.text }
+}

@@ -1,0 +1,72 @@
+// Follows each word through its history in both modes, and finds where the two separate.
+import ./change { Change }
+import ./history { History }
+import ./sequential
+import ./simultaneous
+import ./syllables { Divider, Form }
+
+pub type Mode = sequential | simultaneous
+
+// What one mode made of a word in one century, and the names of the changes that applied.
+pub data Outcome { form: Form, applied: List<Text> }
+
+pub data Stage { century: Int, sequential: Outcome, simultaneous: Outcome }
+
+pub fn Stage.differs(self) -> Bool { @sequential.form.sounds != @simultaneous.form.sounds }
+
+// One word of one dialect, from its arrival on. `dialect` and `word` are positions in the history.
+// There's a stage for each century in which a change applied in either mode.
+pub data Lineage { dialect: Size, word: Size, start: Form, stages: List<Stage> }
+
+pub fn Lineage.latest(self, mode: Mode) -> read Form {
+  stage = @stages.last() else return @start
+  match mode {
+    :sequential => stage.sequential.form
+    :simultaneous => stage.simultaneous.form
+  }
+}
+
+fn names(changes: [Change], take applied: List<Size>) -> List<Text> {
+  applied.dedup()
+  applied.map(index => changes[index].name)
+}
+
+// Applies one century's changes. Each mode goes on from its own form.
+fn Lineage.next_stage(self, divider: Divider, changes: [Change]) -> Stage? {
+  in_turn = @latest(:sequential)
+  at_once = @latest(:simultaneous)
+  steps = sequential.steps(divider, changes, in_turn)
+  choices = simultaneous.choose(changes, at_once)
+  if steps.is_empty() and choices.is_empty() { return none }
+
+  Stage {
+    century: changes[0].century,
+    sequential: Outcome {
+      form: steps.last()?.form else in_turn,
+      applied: names(changes, steps.map(step => step.change)),
+    },
+    simultaneous: Outcome {
+      form: divider.divide(simultaneous.rewrite(at_once, choices)),
+      applied: names(changes, choices.map(choice => choice.change)),
+    },
+  }
+}
+
+// Returns a lineage for every word of every dialect, in the history's order.
+pub fn trace_all(history: History) -> List<Lineage> {
+  divider = history.phonology.divider()
+  var lineages = List<Lineage>()
+  for dialect_index, dialect in history.dialects {
+    for word_index, word in dialect.words {
+      start = divider.divide(word.sounds)
+      var lineage = Lineage { dialect: dialect_index, word: word_index, start, stages: [] }
+      for changes in dialect.changes_for(word_index).chunks_by(change => change.century) {
+        if lineage.next_stage(divider, changes) is some(stage) { lineage.stages.push(stage) }
+      }
+
+      lineages.push(lineage)
+    }
+  }
+
+  lineages
+}
