@@ -1,0 +1,92 @@
+// Finds where one rewrite of a sequential run made a difference to a later one. These are what a
+// simultaneous run can't have, so they explain why the two separate.
+import ./change { Change, Site }
+import ./sequential { Step }
+import ./syllables { Form }
+
+pub type Effect =
+  | enabled     // The later change applied at a site that the rewrite made (feeding).
+  | blocked     // The later change lost a site to the rewrite (bleeding).
+  | overlapped  // The later change kept its site, and rewrote the same place again.
+
+// Reads as "cause effect affected", and `before` and `after` show the cause's rewrite.
+pub data Mark {
+  cause: Text,
+  effect: Effect,
+  affected: Text?,  // This is none if the change affected itself.
+  before: Form,
+  after: Form,
+}
+
+// A mark, by positions among the steps and the changes.
+data Link { step: Size, effect: Effect, affected: Size }
+
+// A site that its change hasn't got to yet. Its links count only if the change applies there.
+data Waiting { site: Site, links: List<Link> }
+
+// Whether a site after a rewrite is at the place where `earlier` was before it.
+fn is_same_place(earlier: Site, rewrite: Site, later: Site) -> Bool {
+  removed = rewrite.end - rewrite.start
+  added = rewrite.replacement.size
+  stays = earlier.start < rewrite.start + min(removed, added)
+    or (earlier.is_insertion() and earlier.start == rewrite.start)
+  moves = earlier.start >= rewrite.end
+  (stays and later.start == earlier.start)
+    or (moves and later.start == earlier.start - removed + added)
+}
+
+// Follows one change's sites through each rewrite, until the change has had its turn.
+fn links_to(affected: Size, change: Change, start: Form, steps: [Step]) -> List<Link> {
+  var links = List<Link>()
+  var waiting = change.sites(start).map(site => Waiting { site, links: [] })
+  for index, step in steps {
+    if step.change > affected { break }
+
+    var sites = change.sites(step.form)
+    if step.change == affected {
+      // The scan takes the leftmost site, and never goes back.
+      links.extend(waiting.remove(0).links)
+      sites.retain(site => site.start >= sequential.resume_at(step.site))
+    }
+
+    var next = List<Waiting>()
+    for earlier in waiting {
+      at = sites.find_where(site => is_same_place(earlier.site, step.site, site)) else {
+        links.push(Link { step: index, effect: :blocked, affected })
+        continue
+      }
+
+      var kept = Waiting { site: sites.remove(at), links: earlier.links }
+      if earlier.site.overlaps(step.site) {
+        kept.links.push(Link { step: index, effect: :overlapped, affected })
+      }
+
+      next.push(kept)
+    }
+
+    for site in sites {
+      next.push(Waiting { site, links: [Link { step: index, effect: :enabled, affected }] })
+    }
+
+    waiting = next.sorted_by(each => each.site.start)
+  }
+
+  links
+}
+
+// `steps` are the sequential run of these changes on `start`. The marks are in its order.
+pub fn marks(changes: [Change], start: Form, steps: [Step]) -> List<Mark> {
+  var links = Set<Link>()
+  for index, change in changes { links.extend(links_to(index, change, start, steps)) }
+
+  links.keys().sorted_by(link => link.step).map(link => {
+    step = steps[link.step]
+    Mark {
+      cause: changes[step.change].name,
+      effect: link.effect,
+      affected: if link.affected == step.change { none } else { changes[link.affected].name },
+      before: if link.step == 0 { start } else { steps[link.step - 1].form },
+      after: step.form,
+    }
+  })
+}

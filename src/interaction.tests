@@ -1,0 +1,101 @@
+import random
+import ./samples { Letter, Neighbor, Rewrite, Rule, Rules, Word }
+import ./simultaneous
+
+// The changes are named A, B and so on.
+fn lettered(rules: [Text]) -> List<Change> {
+  List.filled_by(rules.size, at => Change {
+    ..samples.change(rules[at]),
+    name: "ABCDE"[at..at + 1],
+  })
+}
+
+fn marked(word: Str, rules: [Text]) -> List<Text> {
+  changes = lettered(rules)
+  start = samples.form(word)
+  steps = sequential.steps(samples.phonology().divider(), changes, start)
+  marks(changes, start, steps).map(mark => {
+    rewrite = "{mark.before.sounds.join("")} > {mark.after.sounds.join("")}"
+    "{mark.cause} {mark.effect.name} {mark.affected else "itself"}: {rewrite}"
+  })
+}
+
+test "one change enables or blocks another" {
+  expect marked("kaba", ["V > 0 / _ #", "b > p / _ #"]) == ["A enabled B: kaba > kab"]
+  expect marked("kata", ["V > 0 / _ #", "t > d / V _ V"]) == ["A blocked B: kata > kat"]
+}
+
+test "a change can enable or block itself" {
+  expect marked("epapa", ["a > e / e C _"]) == ["A enabled itself: epapa > epepa"]
+  expect marked("tata", ["a > 0 / . t _"]) == ["A blocked itself: tata > tta"]
+}
+
+test "two changes rewrite one sound" {
+  expect marked("ta", ["a > e", "V > i"]) == ["A overlapped B: ta > te"]
+}
+
+test "the mark names the change that mattered, wherever the site has moved" {
+  expect marked("staba", ["0 > e / # _", "V > 0 / _ #", "t > d", "b > p / _ #"])
+    == ["B enabled D: estaba > estab"]
+}
+
+test "a new syllable break is enough to enable a change" {
+  expect marked("akra", ["k > t", "a > e / _ . C C"]) == ["A enabled B: akra > atra"]
+}
+
+test "one rewrite blocks one change and enables another" {
+  expect marked("tak", ["a > e", `{t k} > {d g} / _ a`, "k > s / e _"])
+    == ["A blocked B: tak > tek", "A enabled C: tak > tek"]
+}
+
+test "a site that's made and then lost was only blocked" {
+  expect marked("ta", ["a > e", "e > i", "t > d / _ e"])
+    == ["A enabled B: ta > te", "B blocked C: te > ti"]
+}
+
+test "when two gaps become one, an insertion is lost" {
+  expect marked("tat", ["a > 0", "0 > s / C _"]).is_empty()
+  expect marked("ta", ["a > 0", "0 > s"]) == ["A blocked B: ta > t"]
+}
+
+test "changes that don't meet have no marks" {
+  expect marked("kaba", ["b > p / _ #", "V > 0 / _ #"]).is_empty()
+  expect marked("kaba", ["k > 0", "0 > s / _ b", "b > p", "a > e"]).is_empty()
+}
+
+fn expect_explained(word: Word, rules: [Rule]) {
+  changes = lettered(rules.map(rule => rule.text()))
+  start = samples.form(samples.spelling(word))
+  steps = sequential.steps(samples.phonology().divider(), changes, start)
+  found = marks(changes, start, steps)
+
+  at_once = simultaneous.rewrite(start, simultaneous.choose(changes, start))
+  if at_once != (steps.last()?.form.sounds else start.sounds) { expect not found.is_empty() }
+
+  // If a change applies more or less often than it could at the start, a mark says why.
+  for index, change in changes {
+    effects =
+      found.filter(mark => (mark.affected else mark.cause) == change.name).map(mark => mark.effect)
+    gained = steps.count(step => step.change == index) - change.sites(start).size
+    if gained > 0 { expect effects.has(:enabled) }
+    if gained < 0 { expect effects.has(:blocked) }
+  }
+}
+
+test "no separation goes unmarked" (word: Word, rules: Rules) { expect_explained(word, rules) }
+
+fn pick<T: Copy>(edit rng: random.Rng, choices: [T]) -> T { choices[rng.below(choices.size)] }
+
+// Generated changes seldom apply twice to a word, so these have looser environments.
+test "no separation goes unmarked when changes are crowded" {
+  var rng = random.new(1)
+  neighbors: List<Neighbor> = [Neighbor.anything, :anything, :anything] + Neighbor.all
+  for _ in 0..3000 {
+    word = List.filled_by(1 + rng.below(4), _ => pick(edit rng, Letter.all))
+    expect_explained(word, List.filled_by(1 + rng.below(3), _ => Rule {
+      rewrite: pick(edit rng, Rewrite.all),
+      before: pick(edit rng, neighbors),
+      after: pick(edit rng, neighbors),
+    }))
+  }
+}
