@@ -1,6 +1,7 @@
 // Follows each word through its history in both modes, and finds where the two separate.
 import ./change { Change }
 import ./history { History }
+import ./interaction { Mark }
 import ./sequential
 import ./simultaneous
 import ./syllables { Divider, Form }
@@ -10,7 +11,7 @@ pub type Mode = sequential | simultaneous
 // What one mode made of a word in one century, and the names of the changes that applied.
 pub data Outcome { form: Form, applied: List<Text> }
 
-pub data Stage { century: Int, sequential: Outcome, simultaneous: Outcome }
+pub data Stage { century: Int, sequential: Outcome, simultaneous: Outcome, marks: List<Mark> }
 
 pub fn Stage.differs(self) -> Bool { @sequential.form.sounds != @simultaneous.form.sounds }
 
@@ -49,6 +50,7 @@ fn Lineage.next_stage(self, divider: Divider, changes: [Change]) -> Stage? {
       form: divider.divide(simultaneous.rewrite(at_once, choices)),
       applied: names(changes, choices.map(choice => choice.change)),
     },
+    marks: interaction.marks(changes, in_turn, steps),
   }
 }
 
@@ -69,4 +71,47 @@ pub fn trace_all(history: History) -> List<Lineage> {
   }
 
   lineages
+}
+
+// Returns the century in which the word's two forms first differ, even if they later agree again.
+pub fn Lineage.separation(self) -> Int? {
+  claim if result is some(century) {
+    any stage in @stages { stage.differs() and stage.century == century }
+  }
+
+  claim every stage in @stages {
+    if stage.differs() { result is some(century) and century <= stage.century }
+  }
+
+  @stages.filter(stage => stage.differs()).map(stage => stage.century).min()
+}
+
+// `lineage` is a position in the list of lineages.
+pub data Divergence { lineage: Size, century: Int }
+
+// Returns the lineages that separate, the earliest first. Ties stay in the history's order.
+pub fn divergences(lineages: [Lineage]) -> List<Divergence> {
+  // Each one does separate, in the century that's given.
+  claim every found in result {
+    found.lineage < lineages.size and lineages[found.lineage].separation() == found.century
+  }
+
+  // None is left out.
+  claim every index, lineage in lineages {
+    if lineage.separation() is some(century) { result.has(Divergence { lineage: index, century }) }
+  }
+
+  // No word differs in any century before the one that's reported first.
+  claim every lineage in lineages {
+    every stage in lineage.stages {
+      if stage.differs() { result.size > 0 and result[0].century <= stage.century }
+    }
+  }
+
+  var found = List<Divergence>()
+  for index, lineage in lineages {
+    if lineage.separation() is some(century) { found.push(Divergence { lineage: index, century }) }
+  }
+
+  found.sorted_by(divergence => divergence.century)
 }

@@ -72,3 +72,39 @@ test "a dialect comes out the same without the changes that others made after it
   own = after.filter(event => event is not :change(dialect, _) or dialect == kept)
   expect words_of(kept, past + after, mode) == words_of(kept, past + own, mode)
 }
+
+test "separations are listed from the earliest, and one that heals still counts" {
+  events = """
+    word tede moon
+    word ta stone
+    word kaba sun
+    word saba star
+    century 1
+    change Old loss: a > 0 / b _ #
+    change Old devoicing: b > p / _ #
+    century 2
+    change Old loss: e > 0 / _ #
+    change Old devoicing: d > t / _ #
+    change Old devoicing: b > p / _ #
+    """
+  lineages = trace_all(reader.read("{samples.declarations}{events}"))
+  expect divergences(lineages).map(found => (found.lineage, found.century))
+    == [(2, 1), (3, 1), (0, 2)]
+  expect lineages[2].latest(:sequential) == lineages[2].latest(:simultaneous)
+}
+
+// The model stops the history after each century in turn, and compares the two vocabularies.
+test "the first separation is in the first century that ends with a difference" (events: Events) {
+  var expected: Int? = none, century = 0
+  for end in 0..=events.size {
+    if end < events.size and events[end] is not :next_century { continue }
+    century += 1
+    text = samples.history(events[..end])
+    if vocabulary(text, :sequential) != vocabulary(text, :simultaneous) {
+      expected = century
+      break
+    }
+  }
+
+  expect divergences(trace_all(reader.read(samples.history(events)))).first()?.century == expected
+}

@@ -13,13 +13,15 @@ pub fn resume_at(site: Site) -> Size {
 }
 
 pub fn steps(divider: Divider, changes: [Change], start: Form) -> List<Step> {
-  // No change can feed itself forever.
-  claim terminates
-
   var steps = List<Step>(), form = start
   for index, change in changes {
     var at: Size = 0
+    spec most_steps = steps.size + form.sounds.size + 1
     while at <= form.sounds.size {
+      // No change can feed itself forever: it rewrites at most once for each gap that it found.
+      invariant at <= form.sounds.size + 1
+      invariant steps.size + (form.sounds.size + 1 - at) <= most_steps
+
       site = change.site_at(form, at) else {
         at += 1
         continue
