@@ -1,4 +1,4 @@
-// soundstep [HISTORY] --words MODE
+// soundstep [HISTORY] [--words MODE]
 import cli
 import io
 import system
@@ -9,7 +9,7 @@ import ./report
 // Runs a language's history with its sound changes applied in sequence and simultaneously.
 data Options {
   history: cli.File?,  // the history file, or else standard input
-  words: Mode,         // list the final vocabulary in one mode
+  words: Mode?,        // list the final vocabulary in one mode, and don't compare
 }
 
 Options is cli.Cli { history as "HISTORY", words as "--words" }
@@ -26,7 +26,11 @@ fn run(options: Options) {
   text = bytes.utf8() else fail Failure.read_failed("the history isn't UTF-8 text")
   history = reader.read(text) catch e { fail Failure.bad_history("line {e.line}: {e.message}") }
   lineages = lineage.trace_all(history)
-  output = report.vocabulary(history, lineages, options.words)
+  output = match options.words {
+    some(mode) => report.vocabulary(history, lineages, mode)
+    none => report.comparison(history, lineages)
+  }
+
   io.with_stdout(add => add(output)) catch e {
     fail Failure.write_failed("the output is incomplete: {e.text()}")
   }

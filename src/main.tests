@@ -55,3 +55,29 @@ test "a reader that goes away ends the tool with 141" with scenarios {
     expect process.wait_for_exit(1m) == 141
   })
 }
+
+const talu: [u8] = embed "../examples/talu.history"
+const talu_report: [u8] = embed "../examples/talu.report"
+
+test "the example's diverging lineages are printed with their marks" with scenarios {
+  with_tool(() => {
+    expect run_command("", input: talu) == CommandResult { stdout: talu_report.utf8_lossy() }
+  })
+}
+
+test "the first separation names the dialect that it happened in" with scenarios {
+  with_tool(() => {
+    expect run_command("history").stdout.lines()[..2] == [
+      "The two histories separate in century 1, at ka.ba 'sun' in New.",
+      "Lineages that diverge: 1 of 5.",
+    ]
+  })
+}
+
+test "histories that agree, or have no words, never separate" with scenarios {
+  agreeing = small_history.replace("b > p", "k > t")
+  with_tool(() => {
+    expect run_command("", input: each(agreeing, "vowels a\nconsonants p\nlanguage Old"))
+      == CommandResult { stdout: "The two histories never separate.\n" }
+  })
+}

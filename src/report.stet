@@ -1,7 +1,9 @@
 // What the command prints.
 import unicode
 import ./history { History }
-import ./lineage { Lineage, Mode }
+import ./interaction { Mark }
+import ./lineage { Lineage, Mode, Outcome }
+import ./phonology { Phonology }
 
 // Lists every word as it is at the end of the history.
 pub fn vocabulary(history: History, lineages: [Lineage], mode: Mode) -> Text {
@@ -13,4 +15,81 @@ pub fn vocabulary(history: History, lineages: [Lineage], mode: Mode) -> Text {
   })
 
   unicode.format_table(rows, [])
+}
+
+fn title(history: History, lineage: Lineage) -> Text {
+  word = history.dialects[lineage.dialect].words[lineage.word]
+  "{history.phonology.spell(lineage.start)} '{word.gloss}'"
+}
+
+fn describe_outcome(phonology: Phonology, outcome: Outcome) -> Text {
+  spelling = phonology.spell(outcome.form)
+  if outcome.applied.is_empty() { spelling } else { "{spelling} ({outcome.applied.join(", ")})" }
+}
+
+fn describe_mark(phonology: Phonology, mark: Mark) -> Text {
+  rewrite = "{phonology.spell(mark.before)} > {phonology.spell(mark.after)}"
+  "{mark.cause} {mark.effect.name} {mark.affected else "itself"}: {rewrite}"
+}
+
+table turning_point(differed: Bool, differs: Bool) -> Str? {
+  false | true  => "<- separate"
+  true  | false => "<- rejoin"
+  _     | _     => none
+}
+
+// A table with a row for each century. A century's marks go under its row.
+fn describe_lineage(history: History, lineage: Lineage) -> Text {
+  phonology = history.phonology
+  dialect = history.dialects[lineage.dialect]
+  borrowed_in = dialect.words[lineage.word].borrowed_in
+  arrival = if borrowed_in is some(century) { "{century} (loan)" } else { "start" }
+  start = phonology.spell(lineage.start)
+
+  var rows: List<List<Text>> = [
+    ["century", "dialect", "sequential", "simultaneous"],
+    [arrival, dialect.name_in(borrowed_in), start, start],
+  ]
+  var differed = false
+  for stage in lineage.stages {
+    var row: List<Text> = [
+      "{stage.century}",
+      dialect.name_in(stage.century),
+      describe_outcome(phonology, stage.sequential),
+      describe_outcome(phonology, stage.simultaneous),
+    ]
+    if turning_point(differed, stage.differs()) is some(note) { row.push(note) }
+    rows.push(row)
+    differed = stage.differs()
+  }
+
+  rows_before_stages = rows.size - lineage.stages.size
+  var text = "{title(history, lineage)} in {dialect.name}\n"
+  grid = unicode.format_table(rows, [])
+  for at, line in grid.lines() {
+    text.add("  {line}\n")
+    if at < rows_before_stages { continue }
+    for mark in lineage.stages[at - rows_before_stages].marks {
+      text.add("    * {describe_mark(phonology, mark)}\n")
+    }
+  }
+
+  text
+}
+
+// Says where the two histories first separate, and then shows each lineage that diverges.
+pub fn comparison(history: History, lineages: [Lineage]) -> Text {
+  divergences = lineage.divergences(lineages)
+  first = divergences.first() else return "The two histories never separate.\n"
+  earliest = lineages[first.lineage]
+  dialect = history.dialects[earliest.dialect].name_in(first.century)
+
+  var text = "The two histories separate in century {first.century}, "
+  text.add("at {title(history, earliest)} in {dialect}.\n")
+  text.add("Lineages that diverge: {divergences.size} of {lineages.size}.\n")
+  for divergence in divergences {
+    text.add("\n{describe_lineage(history, lineages[divergence.lineage])}")
+  }
+
+  text
 }

@@ -82,6 +82,15 @@ def check(history):
         assert (dialect, gloss, word) == expected, (dialect, gloss, word, expected)
         breaks = [sum(map(len, syllables[:n])) for n in range(1, len(syllables))]
         assert breaks == old.phonology.breaks(word), spelling
+    check_report(run_program(history), rows, vocabulary(history, "simultaneous"))
+
+
+def check_report(report, sequential, simultaneous):
+    """Every word that ends with two forms has a lineage, and every separation has a mark under it."""
+    shown = set(re.findall(r"^\S+ '(.*)' in (\w+)$", report, re.MULTILINE))
+    for (dialect, spelling, gloss), (_, other, _) in zip(sequential, simultaneous, strict=True):
+        assert spelling == other or (gloss, dialect) in shown, (dialect, gloss)
+    assert report.count("<- separate\n") == report.count("<- separate\n    * ") >= len(shown)
 
 
 if __name__ == "__main__":
