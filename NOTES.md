@@ -18,3 +18,26 @@
 5. The century and word that I'm shown are where the two histories first separate, and no word
    that separates is left out.
 6. Wherever a word separates, I'm told which change enabled, blocked or overlapped which.
+
+## Other rules that a user would notice
+- Each vowel makes one syllable, which takes the longest onset that it can. A word with no vowel is
+  one syllable. Declare a diphthong as one vowel. All dialects share the sounds, classes and onsets.
+- Sequential mode divides a word again after every rewrite. A change's scan goes on after what it has
+  just written, and fills each gap at most once.
+- A `#` or `.` before the `_` is where a word or a syllable starts, and one after it is where one ends.
+- A match that would leave the sounds as they are doesn't count as applying, and blocks nothing.
+- A word that's borrowed partway through a century gets only the changes written below it. In
+  simultaneous mode, those apply at once to the form that it arrived with.
+- A split doesn't end a century. In simultaneous mode, the parent's changes above the split and the
+  new dialect's changes below it apply at once.
+- A word that loses all its sounds stays in the vocabulary, as `∅`.
+- A syllable that would be misread is printed with hyphens, as in `t-ʃ-a`.
+- Sounds are compared as they're typed, so `ã` as one character isn't `a` with a combining tilde.
+- Each dialect's word is its own lineage, so one that separates before a split is shown once for each
+  dialect. It's shown even if its two forms agree again later.
+- Lineages are listed by the century in which they separate, then by dialect and by word, in the order
+  that those were added. A century in which nothing happened to the word has no row.
+- A row names the dialect that the lineage was in at the end of its century.
+- Marks are only made within a century, since both modes let one century's changes see the last's.
+- Only the first mistake in a history is reported. A control character in a line is a mistake.
+- Nothing limits a word's length, so dozens of changes that each double it will exhaust memory.
