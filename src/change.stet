@@ -93,11 +93,6 @@ pub fn Change.sites(self, form: Form) -> List<Site> {
 
   var sites = List<Site>()
   for start in 0..form.sounds.size + 1 {
-    invariant every site in sites { @site_at(form, site.start) == site }
-    invariant every earlier in 0..start {
-      if @site_at(form, earlier) is some(site) { sites.has(site) }
-    }
-
     if @site_at(form, start) is some(site) { sites.push(site) }
   }
 

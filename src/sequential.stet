@@ -18,8 +18,9 @@ pub fn steps(divider: Divider, changes: [Change], start: Form) -> List<Step> {
     var at: Size = 0
     spec most_steps = steps.size + form.sounds.size + 1
     while at <= form.sounds.size {
-      // No change can feed itself forever: it rewrites at most once for each gap that it found.
       invariant at <= form.sounds.size + 1
+
+      // No change can feed itself forever: it rewrites at most once for each gap that it found.
       invariant steps.size + (form.sounds.size + 1 - at) <= most_steps
 
       site = change.site_at(form, at) else {

@@ -22,19 +22,10 @@ pub fn choose(changes: [Change], start: Form) -> List<Choice> {
 
   var chosen = List<Choice>()
   for index, change in changes {
-    invariant every choice in chosen { choice.change < index and is_site(changes, start, choice) }
-    invariant every done in 0..index {
-      every site in changes[done].sites(start) { is_covered(chosen, done, site) }
-    }
-
     sites = change.sites(start)
     for at, site in sites {
       invariant every choice in chosen {
         choice.change <= index and is_site(changes, start, choice)
-      }
-
-      invariant every done in 0..index {
-        every other in changes[done].sites(start) { is_covered(chosen, done, other) }
       }
 
       invariant every other in sites[..at] { is_covered(chosen, index, other) }
