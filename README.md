@@ -87,4 +87,5 @@ a set in the result pairs up, sound by sound, with the one at the same position 
 - The marks, and that every separation has one.
 - All of the Python.
 
-**Checked on every call:** the syllable breaks that Python returns are in order and inside the word.
+**Checked on every call:** the syllable breaks that Python returns are in order and inside the word,
+and a word's syllables are never used between a rewrite and its next division.

@@ -34,6 +34,12 @@ pub fn Site.overlaps(self, other: Site) -> Bool {
   @start < other.end and other.start < @end
 }
 
+// Such a change can only be matched against a form that's divided.
+pub fn Change.needs_syllables(self) -> Bool {
+  @before.any(context => context is :syllable_start)
+    or @after.any(context => context is :syllable_end)
+}
+
 fn fits(contexts: [Context], form: Form, start: Size) -> Bool {
   var at = start
   for context in contexts {

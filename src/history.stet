@@ -37,6 +37,14 @@ pub fn Dialect.changes_for(self, word: Size) -> [Change] {
   @changes[@words[word].first_change..]
 }
 
+pub fn Dialect.changes_in(self, word: Size, century: Int) -> [Change] {
+  require word < @words.size
+
+  changes = @changes_for(word)
+  start = changes.partition_point(change => change.century < century)
+  changes[start..changes.partition_point(change => change.century <= century)]
+}
+
 // What this dialect, or the one that it came from, was called at the end of a century.
 pub fn Dialect.name_in(self, century: Int?) -> Str {
   @ancestors.first_where(ancestor => century is not some(then) or then < ancestor.left_in)?.name

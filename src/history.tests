@@ -18,6 +18,7 @@ test "a borrowed word misses the changes before it, even in its own century" {
   history.add_change(0, samples.change("i > e"))
   expect history.reaching(0, 0) == ["1: p > b", "1: i > e"]
   expect history.reaching(0, 1) == ["1: i > e"]
+  expect history.dialects[0].changes_in(1, 1).map(change => change.name) == ["i > e"]
 }
 
 test "dialects share what came before their split, and nothing after it" {

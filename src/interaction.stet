@@ -1,21 +1,23 @@
 // Finds where one rewrite of a sequential run made a difference to a later one. These are what a
 // simultaneous run can't have, so they explain why the two separate.
 import ./change { Change, Site }
+import ./phonology { Phonology }
 import ./sequential { Step }
-import ./syllables { Form }
+import ./syllables { Divider, Form }
 
 pub type Effect =
   | enabled     // The later change applied at a site that the rewrite made (feeding).
   | blocked     // The later change lost a site to the rewrite (bleeding).
   | overlapped  // The later change kept its site, and rewrote the same place again.
 
-// Reads as "cause effect affected", and `before` and `after` show the cause's rewrite.
+// Reads as "cause effect affected", and `before` and `after` spell the word on each side of the
+// cause's rewrite.
 pub data Mark {
   cause: Text,
   effect: Effect,
   affected: Text?,  // This is none if the change affected itself.
-  before: Form,
-  after: Form,
+  before: Text,
+  after: Text,
 }
 
 // A mark, by positions among the steps and the changes.
@@ -36,13 +38,21 @@ fn is_same_place(earlier: Site, rewrite: Site, later: Site) -> Bool {
 }
 
 // Follows one change's sites through each rewrite, until the change has had its turn.
-fn links_to(affected: Size, change: Change, start: Form, steps: [Step]) -> List<Link> {
-  var links = List<Link>()
+fn links_to(
+  divider: Divider,
+  affected: Size,
+  change: Change,
+  start: Form,
+  steps: [Step],
+) -> List<Link> {
+  var links = List<Link>(), form = copy start
   var waiting = change.sites(start).map(site => Waiting { site, links: [] })
   for index, step in steps {
     if step.change > affected { break }
 
-    var sites = change.sites(step.form)
+    step.apply(edit form)
+    if change.needs_syllables() { form.ensure_divided(divider) }
+    var sites = change.sites(form)
     if step.change == affected {
       // The scan takes the leftmost site, and never goes back.
       links.extend(waiting.remove(0).links)
@@ -74,19 +84,34 @@ fn links_to(affected: Size, change: Change, start: Form, steps: [Step]) -> List<
   links
 }
 
-// `steps` are the sequential run of these changes on `start`. The marks are in its order.
-pub fn marks(changes: [Change], start: Form, steps: [Step]) -> List<Mark> {
+// Runs one century's changes on `start` in sequence, and returns the marks in that run's order.
+pub fn marks(phonology: Phonology, divider: Divider, changes: [Change], start: Form) -> List<Mark> {
+  steps = sequential.run(divider, changes, start).steps
   var links = Set<Link>()
-  for index, change in changes { links.extend(links_to(index, change, start, steps)) }
+  for index, change in changes { links.extend(links_to(divider, index, change, start, steps)) }
 
-  links.keys().sorted_by(link => link.step).map(link => {
-    step = steps[link.step]
-    Mark {
-      cause: changes[step.change].name,
-      effect: link.effect,
-      affected: if link.affected == step.change { none } else { changes[link.affected].name },
-      before: if link.step == 0 { start } else { steps[link.step - 1].form },
-      after: step.form,
+  var marks = List<Mark>(), form = copy start, done = 0
+  for group in links.keys().sorted_by(link => link.step).chunks_by(link => link.step) {
+    at = group[0].step
+    for earlier in steps[done..at] { earlier.apply(edit form) }
+    form.ensure_divided(divider)
+    before = phonology.spell(form)
+    step = steps[at]
+    step.apply(edit form)
+    form.ensure_divided(divider)
+    after = phonology.spell(form)
+    done = at + 1
+
+    for link in group {
+      marks.push(Mark {
+        cause: changes[step.change].name,
+        effect: link.effect,
+        affected: if link.affected == step.change { none } else { changes[link.affected].name },
+        before,
+        after,
+      })
     }
-  })
+  }
+
+  marks
 }

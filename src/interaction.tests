@@ -11,11 +11,9 @@ fn lettered(rules: [Text]) -> List<Change> {
 }
 
 fn marked(word: Str, rules: [Text]) -> List<Text> {
-  changes = lettered(rules)
-  start = samples.form(word)
-  steps = sequential.steps(samples.phonology().divider(), changes, start)
-  marks(changes, start, steps).map(mark => {
-    rewrite = "{mark.before.sounds.join("")} > {mark.after.sounds.join("")}"
+  phonology = samples.phonology()
+  marks(phonology, phonology.divider(), lettered(rules), samples.form(word)).map(mark => {
+    rewrite = "{mark.before} > {mark.after}".replace(".", "")
     "{mark.cause} {mark.effect.name} {mark.affected else "itself"}: {rewrite}"
   })
 }
@@ -66,17 +64,18 @@ test "changes that don't meet have no marks" {
 fn expect_explained(word: Word, rules: [Rule]) {
   changes = lettered(rules.map(rule => rule.text()))
   start = samples.form(samples.spelling(word))
-  steps = sequential.steps(samples.phonology().divider(), changes, start)
-  found = marks(changes, start, steps)
+  divider = samples.phonology().divider()
+  run = sequential.run(divider, changes, start)
+  found = marks(samples.phonology(), divider, changes, start)
 
   at_once = simultaneous.rewrite(start, simultaneous.choose(changes, start))
-  if at_once != (steps.last()?.form.sounds else start.sounds) { expect not found.is_empty() }
+  if at_once != run.form.sounds { expect not found.is_empty() }
 
   // If a change applies more or less often than it could at the start, a mark says why.
   for index, change in changes {
     effects =
       found.filter(mark => (mark.affected else mark.cause) == change.name).map(mark => mark.effect)
-    gained = steps.count(step => step.change == index) - change.sites(start).size
+    gained = run.steps.count(step => step.change == index) - change.sites(start).size
     if gained > 0 { expect effects.has(:enabled) }
     if gained < 0 { expect effects.has(:blocked) }
   }

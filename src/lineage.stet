@@ -1,7 +1,6 @@
 // Follows each word through its history in both modes, and finds where the two separate.
 import ./change { Change }
 import ./history { History }
-import ./interaction { Mark }
 import ./sequential
 import ./simultaneous
 import ./syllables { Divider, Form }
@@ -11,7 +10,7 @@ pub type Mode = sequential | simultaneous
 // What one mode made of a word in one century, and the names of the changes that applied.
 pub data Outcome { form: Form, applied: List<Text> }
 
-pub data Stage { century: Int, sequential: Outcome, simultaneous: Outcome, marks: List<Mark> }
+pub data Stage { century: Int, sequential: Outcome, simultaneous: Outcome }
 
 pub fn Stage.differs(self) -> Bool { @sequential.form.sounds != @simultaneous.form.sounds }
 
@@ -34,23 +33,21 @@ fn names(changes: [Change], take applied: List<Size>) -> List<Text> {
 
 // Applies one century's changes. Each mode goes on from its own form.
 fn Lineage.next_stage(self, divider: Divider, changes: [Change]) -> Stage? {
-  in_turn = @latest(:sequential)
   at_once = @latest(:simultaneous)
-  steps = sequential.steps(divider, changes, in_turn)
+  run = sequential.run(divider, changes, @latest(:sequential))
   choices = simultaneous.choose(changes, at_once)
-  if steps.is_empty() and choices.is_empty() { return none }
+  if run.steps.is_empty() and choices.is_empty() { return none }
 
   Stage {
     century: changes[0].century,
     sequential: Outcome {
-      form: steps.last()?.form else in_turn,
-      applied: names(changes, steps.map(step => step.change)),
+      form: run.form,
+      applied: names(changes, run.steps.map(step => step.change)),
     },
     simultaneous: Outcome {
       form: divider.divide(simultaneous.rewrite(at_once, choices)),
       applied: names(changes, choices.map(choice => choice.change)),
     },
-    marks: interaction.marks(changes, in_turn, steps),
   }
 }
 

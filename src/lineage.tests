@@ -41,6 +41,16 @@ test "in sequential mode, a whole history matches the old module" (events: Event
   expect vocabulary(text, :sequential) == OldSimulator.run(text)
 }
 
+test "a word that doubles twelve times matches the old module" {
+  text = samples.history(List.filled(12, Event.change(:original, samples.Rule {
+    rewrite: :add_vowel,
+    before: :vowel,
+    after: :anything,
+  })))
+
+  expect vocabulary(text, :sequential) == OldSimulator.run(text)
+}
+
 fn loans(events: [Event], mode: Mode) -> List<OldWord> {
   vocabulary(samples.history(events), mode).filter(word => word.gloss == "loan")
 }

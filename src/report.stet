@@ -4,6 +4,7 @@ import ./history { History }
 import ./interaction { Mark }
 import ./lineage { Lineage, Mode, Outcome }
 import ./phonology { Phonology }
+import ./syllables { Divider }
 
 // Lists every word as it is at the end of the history.
 pub fn vocabulary(history: History, lineages: [Lineage], mode: Mode) -> Text {
@@ -27,9 +28,8 @@ fn describe_outcome(phonology: Phonology, outcome: Outcome) -> Text {
   if outcome.applied.is_empty() { spelling } else { "{spelling} ({outcome.applied.join(", ")})" }
 }
 
-fn describe_mark(phonology: Phonology, mark: Mark) -> Text {
-  rewrite = "{phonology.spell(mark.before)} > {phonology.spell(mark.after)}"
-  "{mark.cause} {mark.effect.name} {mark.affected else "itself"}: {rewrite}"
+fn describe_mark(mark: Mark) -> Text {
+  "{mark.cause} {mark.effect.name} {mark.affected else "itself"}: {mark.before} > {mark.after}"
 }
 
 table turning_point(differed: Bool, differs: Bool) -> Str? {
@@ -39,7 +39,7 @@ table turning_point(differed: Bool, differs: Bool) -> Str? {
 }
 
 // A table with a row for each century. A century's marks go under its row.
-fn describe_lineage(history: History, lineage: Lineage) -> Text {
+fn describe_lineage(history: History, divider: Divider, lineage: Lineage) -> Text {
   phonology = history.phonology
   dialect = history.dialects[lineage.dialect]
   borrowed_in = dialect.words[lineage.word].borrowed_in
@@ -69,8 +69,11 @@ fn describe_lineage(history: History, lineage: Lineage) -> Text {
   for at, line in grid.lines() {
     text.add("  {line}\n")
     if at < rows_before_stages { continue }
-    for mark in lineage.stages[at - rows_before_stages].marks {
-      text.add("    * {describe_mark(phonology, mark)}\n")
+    index = at - rows_before_stages
+    changes = dialect.changes_in(lineage.word, lineage.stages[index].century)
+    form = if index == 0 { lineage.start } else { lineage.stages[index - 1].sequential.form }
+    for mark in interaction.marks(phonology, divider, changes, form) {
+      text.add("    * {describe_mark(mark)}\n")
     }
   }
 
@@ -87,8 +90,9 @@ pub fn comparison(history: History, lineages: [Lineage]) -> Text {
   var text = "The two histories separate in century {first.century}, "
   text.add("at {title(history, earliest)} in {dialect}.\n")
   text.add("Lineages that diverge: {divergences.size} of {lineages.size}.\n")
+  divider = history.phonology.divider()
   for divergence in divergences {
-    text.add("\n{describe_lineage(history, lineages[divergence.lineage])}")
+    text.add("\n{describe_lineage(history, divider, lineages[divergence.lineage])}")
   }
 
   text

@@ -3,8 +3,12 @@
 import ./change { Change, Site }
 import ./syllables { Divider, Form }
 
-// One rewrite, and the form that it left. `change` is a position in the list that was applied.
-pub data Step { change: Size, site: Site, form: Form }
+// One rewrite. `change` is a position in the list that was applied.
+pub data Step { change: Size, site: Site }
+
+pub fn Step.apply(self, edit form: Form) { form.replace(@site.start, @site.end, @site.replacement) }
+
+pub data Run { steps: List<Step>, form: Form }
 
 // Where a change's scan goes on. It passes what it has just written, and after an insertion it
 // passes the next sound too, or it could fill the same gap forever.
@@ -12,9 +16,10 @@ pub fn resume_at(site: Site) -> Size {
   site.start + site.replacement.size + if site.is_insertion() { 1 } else { 0 }
 }
 
-pub fn steps(divider: Divider, changes: [Change], start: Form) -> List<Step> {
+pub fn run(divider: Divider, changes: [Change], start: Form) -> Run {
   var steps = List<Step>(), form = start
   for index, change in changes {
+    needs_syllables = change.needs_syllables()
     var at: Size = 0
     spec most_steps = steps.size + form.sounds.size + 1
     while at <= form.sounds.size {
@@ -23,16 +28,19 @@ pub fn steps(divider: Divider, changes: [Change], start: Form) -> List<Step> {
       // No change can feed itself forever: it rewrites at most once for each gap that it found.
       invariant steps.size + (form.sounds.size + 1 - at) <= most_steps
 
+      if needs_syllables { form.ensure_divided(divider) }
       site = change.site_at(form, at) else {
         at += 1
         continue
       }
 
-      form = divider.divide(form.sounds[..site.start] + site.replacement + form.sounds[site.end..])
       at = resume_at(site)
-      steps.push(Step { change: index, site, form })
+      step = Step { change: index, site }
+      step.apply(edit form)
+      steps.push(step)
     }
   }
 
-  steps
+  form.ensure_divided(divider)
+  Run { steps, form }
 }

@@ -3,8 +3,7 @@ import ./samples { Neighbor, Rewrite, Rule, Rules, Word }
 
 fn rewritten(word: Str, rules: [Text]) -> Text {
   changes = rules.map(rule => samples.change(rule))
-  steps(samples.phonology().divider(), changes, samples.form(word)).last()?.form.sounds.join("")
-    else word
+  run(samples.phonology().divider(), changes, samples.form(word)).form.sounds.join("")
 }
 
 test "a change sees what it has written to its left, but doesn't go back" {

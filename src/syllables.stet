@@ -11,9 +11,9 @@ pub port Syllables {
     guarded claim result.is_sorted() and result.all(at => 0 < at < sounds.size)
 }
 
-// A word as it's pronounced at one time. Only this module can make one, so its breaks can't be left
-// over from before a rewrite.
-pub type Form { pub readonly sounds: List<Text>, breaks: List<Size> }
+// A word as it's pronounced at one time. Only this module can edit one, so its breaks can't be left
+// over from before a rewrite. They're none from a rewrite until the word is divided again.
+pub type Form { pub readonly sounds: List<Text>, breaks: List<Size>? }
 
 pub fn Divider.divide(self, take sounds: List<Text>) -> Form {
   claim result.sounds == old sounds
@@ -22,18 +22,32 @@ pub fn Divider.divide(self, take sounds: List<Text>) -> Form {
   Form { sounds, breaks }
 }
 
+// Dividing reads the whole word, so it's left until something needs the syllables.
+pub fn Form.replace(edit self, start: Size, end: Size, take sounds: List<Text>) {
+  require start <= end <= @sounds.size
+
+  @sounds.replace_range(start, end, sounds)
+  @breaks = none
+}
+
+pub fn Form.ensure_divided(edit self, divider: Divider) {
+  if @breaks is none { @breaks = divider.breaks(@sounds) }
+}
+
+fn Form.known_breaks(self) -> [Size] { @breaks else panic("the form has been divided") }
+
 // Gap 0 is before the first sound, and the last gap is after the last sound.
 pub fn Form.starts_syllable(self, gap: Size) -> Bool {
-  gap < @sounds.size and (gap == 0 or @breaks.has(gap))
+  gap < @sounds.size and (gap == 0 or @known_breaks().has(gap))
 }
 
 pub fn Form.ends_syllable(self, gap: Size) -> Bool {
-  gap > 0 and (gap == @sounds.size or @breaks.has(gap))
+  gap > 0 and (gap == @sounds.size or @known_breaks().has(gap))
 }
 
 pub fn Form.syllables(self) -> List<[Text]> {
   var syllables = List<[Text]>(), start = 0
-  for end in @breaks {
+  for end in @known_breaks() {
     syllables.push(@sounds[start..end])
     start = end
   }
