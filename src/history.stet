@@ -71,10 +71,20 @@ pub type History {
   }
 
 pub fn History.new(take phonology: Phonology, take language: Text) -> History {
+  claim result.century is none and result.dialects.size == 1
+  claim result.dialects[0].words.is_empty() and result.dialects[0].name == old language
+
   History { phonology, dialects: [Dialect { name: language }] }
 }
 
-pub fn History.find(self, name: Str) -> Size? { @dialects.find_where(each => each.name == name) }
+pub fn History.find(self, name: Str) -> Size? {
+  claim if result is some(at) { at < @dialects.size and @dialects[at].name == name }
+  claim if result is none {
+    every dialect in @dialects { dialect.name != name }
+  }
+
+  @dialects.find_where(each => each.name == name)
+}
 
 // Returns false unless the century is later than the last one.
 pub fn History.begin_century(edit self, century: Int) -> Bool {
@@ -92,6 +102,10 @@ spec fn changes_only(dialect: Int, before: [Dialect], after: [Dialect]) -> Bool 
     and every other in 0..before.size { other == dialect or identical(after[other], before[other]) }
 }
 
+spec fn is_same_dialect(one: Dialect, other: Dialect) -> Bool {
+  one.name == other.name and one.ancestors == other.ancestors
+}
+
 // Once the first century has begun, the word is a borrowed one.
 pub fn History.add_word(edit self, dialect: Size, gloss: Str, sounds: [Text]) {
   require dialect < @dialects.size
@@ -99,8 +113,16 @@ pub fn History.add_word(edit self, dialect: Size, gloss: Str, sounds: [Text]) {
 
   claim changes_only(dialect, old @dialects, @dialects)
 
-  // None of the changes so far reaches the new word, even those of its own century.
+  // The new word is the one that was given, and the rest of its dialect stays as it was.
   claim @dialects[dialect].words.size == before.words.size + 1
+  claim @dialects[dialect].words.last() is some(added)
+    and added.gloss == gloss
+    and added.sounds == sounds
+    and added.borrowed_in == @century
+  claim @dialects[dialect].words[..before.words.size] == before.words
+  claim is_same_dialect(@dialects[dialect], before) and @century == old @century
+
+  // None of the changes so far reaches the new word, even those of its own century.
   claim @dialects[dialect].changes_for(before.words.size).is_empty()
   claim every word in 0..before.words.size {
     identical(@dialects[dialect].changes_for(word), before.changes_for(word))
@@ -117,6 +139,7 @@ pub fn History.add_change(edit self, dialect: Size, change: Change) {
   claim changes_only(dialect, old @dialects, @dialects)
 
   // It reaches every word of its own dialect, after all the earlier changes.
+  claim is_same_dialect(@dialects[dialect], before) and @century == old @century
   claim @dialects[dialect].words == before.words
   claim every word in 0..before.words.size {
     identical(@dialects[dialect].changes_for(word), before.changes_for(word) + [change])
@@ -131,6 +154,7 @@ pub fn History.split(edit self, parent: Size, name: Str) {
   spec count = old @dialects.size
 
   claim @dialects.size == count + 1 and identical(@dialects[..count], old @dialects)
+  claim @dialects[count].name == name and @century == old @century
   claim @dialects[count].words == @dialects[parent].words
   claim identical(@dialects[count].changes, @dialects[parent].changes)
 
