@@ -105,8 +105,30 @@ pub fn divergences(lineages: [Lineage]) -> List<Divergence> {
     }
   }
 
+  // They're listed by century, and then in the history's order.
+  claim every j in 0..result.size {
+    every i in 0..j {
+      (result[i].century, result[i].lineage) < (result[j].century, result[j].lineage)
+    }
+  }
+
+  // In a tie, the word that's named is the first that differs in that century.
+  claim every index, lineage in lineages {
+    every stage in lineage.stages {
+      if stage.differs() and result.first() is some(named) and named.century == stage.century {
+        named.lineage <= index
+      }
+    }
+  }
+
+  // None is listed twice.
+  claim result.all_distinct(found => found.lineage)
+
   var found = List<Divergence>()
   for index, lineage in lineages {
+    invariant every earlier in found { earlier.lineage < index }
+    invariant found.strictly_sorted((a, b) => a.lineage < b.lineage)
+
     if lineage.separation() is some(century) { found.push(Divergence { lineage: index, century }) }
   }
 
