@@ -30,8 +30,64 @@ pub fn Site.overlaps(self, other: Site) -> Bool {
 
   claim if @start == other.start and @end == other.end { result }
 
+  // Nothing else is an overlap, so no change is passed over for one that only stands beside it.
+  claim result
+    == (max(@start, other.start) < min(@end, other.end)
+      or @start == @end == other.start == other.end
+      or (@start == @end and other.start < @start < other.end)
+      or (other.start == other.end and @start < other.start < @end))
+
   if @is_insertion() and other.is_insertion() { return @start == other.start }
   @start < other.end and other.start < @end
+}
+
+// How many sounds these stand for. An edge takes up none.
+spec fn width(contexts: [Context]) -> Int { contexts.count(context => context is :one_of(_)) }
+
+// Whether the word has this context at a gap, or for a sound, just after that gap.
+spec fn Context.is_at(self, form: Form, gap: Int) -> Bool {
+  match self {
+    :one_of(sounds) => form.sounds.get(gap) is some(sound) and sounds.has(sound)
+    :word_start => gap == 0
+    :word_end => gap == form.sounds.size
+    :syllable_start => form.has_break(gap) or (gap == 0 and form.sounds.size > 0)
+    :syllable_end => form.has_break(gap) or (gap == form.sounds.size and form.sounds.size > 0)
+  }
+}
+
+spec fn are_at(contexts: [Context], form: Form, gap: Int) -> Bool {
+  every index, context in contexts { context.is_at(form, gap + width(contexts[..index])) }
+}
+
+// A change matches where the word has its target, with its environment on either side.
+spec fn Change.matches(self, form: Form, start: Int) -> Bool {
+  width(@before) <= start <= form.sounds.size - @target.size
+    and every offset, sounds in @target { sounds.has(form.sounds[start + offset]) }
+    and are_at(@before, form, start - width(@before))
+    and are_at(@after, form, start + @target.size)
+}
+
+spec fn Change.turns_into(self, replaced: [Text], written: [Text]) -> Bool {
+  written.size == @outputs.size and every at, output in @outputs {
+    match output {
+      :sound(sound) => written[at] == sound
+      :paired(pairs) => at < replaced.size and pairs.get(replaced[at]) == written[at]
+    }
+  }
+}
+
+// A change applies where it matches, unless it would leave the sounds as they are.
+pub spec fn Change.applies_at(self, form: Form, start: Int) -> Bool {
+  if not @matches(form, start) { return false }
+  replaced = form.sounds[start..start + @target.size]
+  not @turns_into(replaced, replaced)
+}
+
+pub spec fn Change.has_site(self, form: Form, site: Site) -> Bool {
+  site.end == site.start + @target.size
+    and site.end <= form.sounds.size
+    and @applies_at(form, site.start)
+    and @turns_into(form.sounds[site.start..site.end], site.replacement)
 }
 
 // Such a change can only be matched against a form that's divided.
@@ -41,8 +97,13 @@ pub fn Change.needs_syllables(self) -> Bool {
 }
 
 fn fits(contexts: [Context], form: Form, start: Size) -> Bool {
+  claim result == are_at(contexts, form, start)
+
   var at = start
-  for context in contexts {
+  for index, context in contexts {
+    invariant at == start + width(contexts[..index])
+    invariant every done in 0..index { contexts[done].is_at(form, start + width(contexts[..done])) }
+
     match context {
       :word_start => if at != 0 { return false }
       :word_end => if at != form.sounds.size { return false }
@@ -59,6 +120,8 @@ fn fits(contexts: [Context], form: Form, start: Size) -> Bool {
 }
 
 fn Change.replacement(self, replaced: [Text]) -> List<Text> {
+  claim @turns_into(replaced, result)
+
   var sounds = List<Text>()
   for at, output in @outputs {
     sounds.push(match output {
@@ -75,6 +138,9 @@ pub fn Change.site_at(self, form: Form, start: Size) -> Site? {
   claim if result is some(site) {
     site.start == start and site.end == start + @target.size and site.end <= form.sounds.size
   }
+
+  claim (result is not none) == @applies_at(form, start)
+  claim if result is some(site) { @has_site(form, site) }
 
   end = start + @target.size
   if end > form.sounds.size { return none }
@@ -97,8 +163,19 @@ pub fn Change.sites(self, form: Form) -> List<Site> {
     if @site_at(form, start) is some(site) { result.has(site) }
   }
 
+  claim every site in result { @has_site(form, site) }
+  claim every start in 0..form.sounds.size + 1 {
+    if @applies_at(form, start) {
+      any site in result { site.start == start }
+    }
+  }
+
+  claim result.strictly_sorted((left, right) => left.start < right.start)
+
   var sites = List<Site>()
   for start in 0..form.sounds.size + 1 {
+    invariant every site in sites { site.start < start }
+
     if @site_at(form, start) is some(site) { sites.push(site) }
   }
 

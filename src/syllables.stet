@@ -14,6 +14,13 @@ pub port Syllables {
 // A word as it's pronounced at one time. Only this module can edit one, so its breaks can't be left
 // over from before a rewrite. They're none from a rewrite until the word is divided again.
 pub type Form { pub readonly sounds: List<Text>, breaks: List<Size>? }
+  claim if @breaks is some(breaks) {
+    every at in breaks { 0 < at < @sounds.size }
+  }
+
+pub spec fn Form.has_break(self, gap: Int) -> Bool {
+  @breaks is some(breaks) and any at in breaks { at == gap }
+}
 
 pub fn Divider.divide(self, take sounds: List<Text>) -> Form {
   claim result.sounds == old sounds
