@@ -23,6 +23,13 @@ pub fn Site.is_insertion(self) -> Bool { @start == @end }
 
 // Two sites overlap if they share a sound, if both fill the same gap, or if one fills a gap inside
 // the other.
+pub spec fn Site.meets(self, start: Int, end: Int) -> Bool {
+  max(@start, start) < min(@end, end)
+    or @start == @end == start == end
+    or (@start == @end and start < @start < end)
+    or (start == end and @start < start < @end)
+}
+
 pub fn Site.overlaps(self, other: Site) -> Bool {
   claim every sound: Int {
     if @start <= sound < @end and other.start <= sound < other.end { result }
@@ -31,11 +38,7 @@ pub fn Site.overlaps(self, other: Site) -> Bool {
   claim if @start == other.start and @end == other.end { result }
 
   // Nothing else is an overlap, so no change is passed over for one that only stands beside it.
-  claim result
-    == (max(@start, other.start) < min(@end, other.end)
-      or @start == @end == other.start == other.end
-      or (@start == @end and other.start < @start < other.end)
-      or (other.start == other.end and @start < other.start < @end))
+  claim result == @meets(other.start, other.end)
 
   if @is_insertion() and other.is_insertion() { return @start == other.start }
   @start < other.end and other.start < @end
