@@ -1,4 +1,6 @@
 // Applies changes all at once, so that each sees only the form that the word started with.
+part proofs/simultaneous
+
 import ./change { Change, Site }
 import ./syllables { Form }
 
@@ -80,15 +82,71 @@ spec fn is_site(changes: [Change], start: Form, choice: Choice) -> Bool {
     and changes[choice.change].site_at(start, choice.site.start) == choice.site
 }
 
+// To say what a word becomes, it's laid out as a row of cells. The even ones are its gaps, and the
+// odd ones are its sounds. An insertion covers its gap, and any other rewrite covers its sounds and
+// the gaps between them.
+spec fn Choice.first_cell(self) -> Int {
+  if @site.start == @site.end { 2 * @site.start } else { 2 * @site.start + 1 }
+}
+
+spec fn Choice.end_cell(self) -> Int {
+  if @site.start == @site.end { 2 * @site.end + 1 } else { 2 * @site.end }
+}
+
+spec fn Choice.covers(self, cell: Int) -> Bool { @first_cell() <= cell < @end_cell() }
+
+// A rewrite puts its replacement in its first cell, and empties the rest. Any other cell is kept.
+spec fn in_cell(sounds: [Text], choices: [Choice], cell: Int) -> [Text] {
+  if choices.first_where(other => other.covers(cell)) is some(choice) {
+    return if cell == choice.first_cell() { choice.site.replacement } else { [] }
+  }
+
+  if cell % 2 == 1 and sounds.get(cell / 2) is some(sound) { [sound] } else { [] }
+}
+
+spec fn cells_up_to(sounds: [Text], choices: [Choice], end: Int) -> [Text] {
+  if end <= 0 {
+    []
+  } else {
+    cells_up_to(sounds, choices, end - 1) + in_cell(sounds, choices, end - 1)
+  }
+}
+
+pub spec fn with_rewrites(sounds: [Text], choices: [Choice]) -> [Text] {
+  cells_up_to(sounds, choices, 2 * sounds.size + 1)
+}
+
 // Makes the rewrites that `choose` gave for this form.
 pub fn rewrite(start: Form, choices: [Choice]) -> List<Text> {
+  proved require are_apart(choices)
+  proved require every choice in choices { choice.site.end <= start.sounds.size }
+
+  // Each rewrite is made once, in its own place, and the other sounds are kept in their order.
+  claim result == with_rewrites(start.sounds, choices)
+
+  in_order = choices.sorted_by(choice => (choice.site.start, choice.site.end))
+  prove are_apart(in_order)
+  prove every j in 0..in_order.size {
+    every i in 0..j { in_order[i].end_cell() <= in_order[j].first_cell() }
+  }
+
   var sounds = List<Text>(), done = 0
-  for choice in choices.sorted_by(choice => (choice.site.start, choice.site.end)) {
+  spec var cell = 0
+  for at, choice in in_order {
+    invariant 0 <= cell <= 2 * start.sounds.size + 1 and done == cell / 2
+    invariant every earlier in in_order[..at] { earlier.end_cell() <= cell }
+    invariant every later in in_order[at..] { cell <= later.first_cell() }
+    invariant sounds == cells_up_to(start.sounds, choices, cell)
+
+    proof untouched_cells(start.sounds, choices, cell, choice.first_cell())
+    proof rewritten_cells(start.sounds, choices, choice, choice.end_cell())
     sounds.extend(start.sounds[done..choice.site.start])
     sounds.extend(choice.site.replacement)
     done = choice.site.end
+    spec cell = choice.end_cell()
   }
 
+  proof untouched_cells(start.sounds, choices, cell, 2 * start.sounds.size + 1)
   sounds.extend(start.sounds[done..])
   sounds
 }
