@@ -93,10 +93,21 @@ pub spec fn Change.has_site(self, form: Form, site: Site) -> Bool {
     and @turns_into(form.sounds[site.start..site.end], site.replacement)
 }
 
+pub spec fn Change.has_syllable_edge(self) -> Bool {
+  any context in @before + @after { context is :syllable_start | :syllable_end }
+}
+
 // Such a change can only be matched against a form that's divided.
 pub fn Change.needs_syllables(self) -> Bool {
-  @before.any(context => context is :syllable_start)
-    or @after.any(context => context is :syllable_end)
+  claim result == @has_syllable_edge()
+
+  @before.any(context => context is :syllable_start | :syllable_end)
+    or @after.any(context => context is :syllable_start | :syllable_end)
+}
+
+pub proof fn only_sounds_matter(change: Change, one: Form, other: Form, start: Int) {
+  require not change.has_syllable_edge(), one.sounds == other.sounds
+  claim change.applies_at(one, start) == change.applies_at(other, start)
 }
 
 fn fits(contexts: [Context], form: Form, start: Size) -> Bool {

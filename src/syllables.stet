@@ -18,12 +18,20 @@ pub type Form { pub readonly sounds: List<Text>, breaks: List<Size>? }
     every at in breaks { 0 < at < @sounds.size }
   }
 
+pub spec fn Form.is_divided(self) -> Bool { @breaks is not none }
+
 pub spec fn Form.has_break(self, gap: Int) -> Bool {
   @breaks is some(breaks) and any at in breaks { at == gap }
 }
 
+// Whether these are the breaks that Python has just given for these very sounds.
+spec fn Form.is_as_python_said(self) -> Bool {
+  last Divider.breaks(_, asked) returned answer and asked == @sounds and @breaks == answer
+}
+
 pub fn Divider.divide(self, take sounds: List<Text>) -> Form {
   claim result.sounds == old sounds
+  claim result.is_divided() and result.is_as_python_said()
 
   breaks = @breaks(sounds)
   Form { sounds, breaks }
@@ -32,12 +40,17 @@ pub fn Divider.divide(self, take sounds: List<Text>) -> Form {
 // Dividing reads the whole word, so it's left until something needs the syllables.
 pub fn Form.replace(edit self, start: Size, end: Size, take sounds: List<Text>) {
   require start <= end <= @sounds.size
+  claim @sounds == (old @sounds)[..start] + old sounds + (old @sounds)[end..]
+  claim not @is_divided()
 
   @sounds.replace_range(start, end, sounds)
   @breaks = none
 }
 
 pub fn Form.ensure_divided(edit self, divider: Divider) {
+  claim @is_divided() and @sounds == old @sounds
+  claim if (old self).is_divided() { self == old self } else { @is_as_python_said() }
+
   if @breaks is none { @breaks = divider.breaks(@sounds) }
 }
 
