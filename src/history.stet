@@ -1,5 +1,7 @@
 // A language's history: its dialects, their words, and which changes reach each word. Nothing is
 // rewritten here, so both modes get the same changes for each word.
+part proofs/history
+
 import ./change { Change }
 import ./phonology { Phonology }
 
@@ -19,6 +21,7 @@ pub type Dialect {
   ancestors: List<Ancestor> = [],  // The oldest is first.
 }
   claim every word in @words { word.first_change <= @changes.size }
+  claim are_in_order(@changes)
 
   // A borrowed word never meets a change from an earlier century.
   claim every word in @words {
@@ -30,19 +33,54 @@ spec fn is_by(date: Int?, limit: Int?) -> Bool {
   date is not some(century) or (limit is some(last) and century <= last)
 }
 
+spec fn are_in_order(changes: [Change]) -> Bool {
+  changes.sorted((one, other) => one.century < other.century)
+}
+
+pub spec fn of_century(changes: [Change], century: Int) -> [Change] {
+  changes.filter(change => change.century == century)
+}
+
+// Whether each group is the whole of one century, the earliest first, with no century left out.
+pub spec fn are_centuries_of(changes: [Change], groups: [List<Change>]) -> Bool {
+  every group in groups {
+    group.size > 0 and identical(group, of_century(changes, group[0].century))
+  }
+    and every j in 0..groups.size {
+      every i in 0..j { groups[i][0].century < groups[j][0].century }
+    }
+    and every change in changes {
+      any group in groups { group[0].century == change.century }
+    }
+}
+
 // The changes that a word goes through, in order.
 pub fn Dialect.changes_for(self, word: Size) -> [Change] {
   require word < @words.size
+  claim if @words[word].borrowed_in is some(arrival) {
+    every change in result { arrival <= change.century }
+  }
 
   @changes[@words[word].first_change..]
 }
 
+pub fn Dialect.changes_by_century(self, word: Size) -> List<[Change]> {
+  require word < @words.size
+  claim are_centuries_of(@changes_for(word), result)
+
+  proof runs_are_centuries(@changes_for(word))
+  @changes_for(word).chunks_by(change => change.century)
+}
+
 pub fn Dialect.changes_in(self, word: Size, century: Int) -> [Change] {
   require word < @words.size
+  claim identical(result, of_century(@changes_for(word), century))
 
   changes = @changes_for(word)
   start = changes.partition_point(change => change.century < century)
-  changes[start..changes.partition_point(change => change.century <= century)]
+  end = changes.partition_point(change => change.century <= century)
+  proof century_is_slice(changes, century, start, end)
+  changes[start..end]
 }
 
 // What this dialect, or the one that it came from, was called at the end of a century.
@@ -57,6 +95,7 @@ fn Dialect.add_word(edit self, take gloss: Text, take sounds: List<Text>, centur
 
 fn Dialect.add_change(edit self, take change: Change) {
   proved require every word in @words { is_by(word.borrowed_in, change.century) }
+  proved require every earlier in @changes { earlier.century <= change.century }
 
   @changes.push(change)
 }
@@ -68,6 +107,10 @@ pub type History {
 }
   claim every dialect in @dialects {
     every word in dialect.words { is_by(word.borrowed_in, @century) }
+  }
+
+  claim every dialect in @dialects {
+    every change in dialect.changes { is_by(change.century, @century) }
   }
 
 pub fn History.new(take phonology: Phonology, take language: Text) -> History {

@@ -59,7 +59,7 @@ pub fn trace_all(history: History) -> List<Lineage> {
     for word_index, word in dialect.words {
       start = divider.divide(word.sounds)
       var lineage = Lineage { dialect: dialect_index, word: word_index, start, stages: [] }
-      for changes in dialect.changes_for(word_index).chunks_by(change => change.century) {
+      for changes in dialect.changes_by_century(word_index) {
         if lineage.next_stage(divider, changes) is some(stage) { lineage.stages.push(stage) }
       }
 
