@@ -1,8 +1,8 @@
 // Follows each word through its history in both modes, and finds where the two separate.
 import ./change { Change }
-import ./history { History }
-import ./sequential
-import ./simultaneous
+import ./history { Dialect, History }
+import ./sequential { Step }
+import ./simultaneous { Choice }
 import ./syllables { Divider, Form }
 
 pub type Mode = sequential | simultaneous
@@ -10,7 +10,13 @@ pub type Mode = sequential | simultaneous
 // What one mode made of a word in one century, and the names of the changes that applied.
 pub data Outcome { form: Form, applied: List<Text> }
 
-pub data Stage { century: Int, sequential: Outcome, simultaneous: Outcome }
+pub data Stage {
+  century: Int,
+  sequential: Outcome,
+  simultaneous: Outcome,
+  steps: ProofOnly<List<Step>>,      // The rewrites that sequential mode made.
+  choices: ProofOnly<List<Choice>>,  // Those that simultaneous mode made.
+}
 
 pub fn Stage.differs(self) -> Bool { @sequential.form.sounds != @simultaneous.form.sounds }
 
@@ -18,7 +24,57 @@ pub fn Stage.differs(self) -> Bool { @sequential.form.sounds != @simultaneous.fo
 // There's a stage for each century in which a change applied in either mode.
 pub data Lineage { dialect: Size, word: Size, start: Form, stages: List<Stage> }
 
+spec fn form_after(start: Form, stages: [Stage], mode: Mode) -> Form {
+  stage = stages.last() else return start
+  if mode == :sequential { stage.sequential.form } else { stage.simultaneous.form }
+}
+
+// Whether each mode made this stage by these changes alone, from its own last form.
+spec fn Stage.is_made_by(self, changes: [Change], start: Form, earlier: [Stage]) -> Bool {
+  at_once = form_after(start, earlier, :simultaneous)
+
+  sequential.is_run(changes, form_after(start, earlier, :sequential), @steps, @sequential.form)
+    and simultaneous.are_chosen(changes, at_once, @choices)
+    and @simultaneous.form.sounds == simultaneous.with_rewrites(at_once.sounds, @choices)
+    and @sequential.form.is_divided()
+    and @simultaneous.form.is_divided()
+    and @steps.size + @choices.size > 0
+    and every change in changes { change.century == @century }
+}
+
+// Whether these changes make no rewrite in either mode.
+spec fn do_nothing(changes: [Change], start: Form, earlier: [Stage]) -> Bool {
+  in_turn = form_after(start, earlier, :sequential)
+
+  sequential.is_run(changes, in_turn, [], in_turn)
+    and simultaneous.are_chosen(changes, form_after(start, earlier, :simultaneous), [])
+}
+
+// Whether each century in turn made the next stage or did nothing, and there's no other stage.
+spec fn are_stages_of(centuries: [List<Change>], start: Form, stages: [Stage]) -> Bool {
+  changes = centuries.last() else return stages.is_empty()
+  past = centuries[..centuries.size - 1]
+  if do_nothing(changes, start, stages) and are_stages_of(past, start, stages) { return true }
+
+  stage = stages.last() else return false
+  earlier = stages[..stages.size - 1]
+  stage.is_made_by(changes, start, earlier) and are_stages_of(past, start, earlier)
+}
+
+// Whether this starts as its word did, and goes through that word's own changes and no others.
+spec fn Lineage.follows_word_in(self, dialect: Dialect) -> Bool {
+  word = dialect.words.get(@word) else return false
+  centuries = dialect.changes_for(@word).chunks_by(change => change.century)
+
+  @start.sounds == word.sounds
+    and @start.is_divided()
+    and history.are_centuries_of(dialect.changes_for(@word), centuries)
+    and are_stages_of(centuries, @start, @stages)
+}
+
 pub fn Lineage.latest(self, mode: Mode) -> read Form {
+  claim result == form_after(@start, @stages, mode)
+
   stage = @stages.last() else return @start
   match mode {
     :sequential => stage.sequential.form
@@ -33,6 +89,14 @@ fn names(changes: [Change], take applied: List<Size>) -> List<Text> {
 
 // Applies one century's changes. Each mode goes on from its own form.
 fn Lineage.next_stage(self, divider: Divider, changes: [Change]) -> Stage? {
+  proved require every change in changes { change.century == changes[0].century }
+  proved require form_after(@start, @stages, :sequential).is_divided()
+  claim if result is some(stage) {
+    stage.is_made_by(changes, @start, @stages)
+  } else {
+    do_nothing(changes, @start, @stages)
+  }
+
   at_once = @latest(:simultaneous)
   run = sequential.run(divider, changes, @latest(:sequential))
   choices = simultaneous.choose(changes, at_once)
@@ -40,6 +104,8 @@ fn Lineage.next_stage(self, divider: Divider, changes: [Change]) -> Stage? {
 
   Stage {
     century: changes[0].century,
+    steps: proof_only(run.steps),
+    choices: proof_only(choices),
     sequential: Outcome {
       form: run.form,
       applied: names(changes, run.steps.map(step => step.change)),
@@ -51,19 +117,61 @@ fn Lineage.next_stage(self, divider: Divider, changes: [Change]) -> Stage? {
   }
 }
 
-// Returns a lineage for every word of every dialect, in the history's order.
+fn trace_word(divider: Divider, dialect_index: Size, dialect: Dialect, word: Size) -> Lineage {
+  require word < dialect.words.size
+  claim result.dialect == dialect_index and result.word == word
+  claim result.follows_word_in(dialect)
+  claim if dialect.words[word].borrowed_in is some(arrival) {
+    every stage in result.stages { arrival <= stage.century }
+  }
+
+  start = divider.divide(dialect.words[word].sounds)
+  var lineage = Lineage { dialect: dialect_index, word, start, stages: [] }
+  centuries = dialect.changes_by_century(word)
+  for at, changes in centuries {
+    invariant form_after(lineage.start, lineage.stages, :sequential).is_divided()
+    invariant are_stages_of(centuries[..at], lineage.start, lineage.stages)
+
+    if lineage.next_stage(divider, changes) is some(stage) { lineage.stages.push(stage) }
+  }
+
+  lineage
+}
+
 pub fn trace_all(history: History) -> List<Lineage> {
+  // Every word of every dialect has a lineage.
+  claim every index, dialect in history.dialects {
+    every word in 0..dialect.words.size {
+      any lineage in result { lineage.dialect == index and lineage.word == word }
+    }
+  }
+
+  // None has two, and they're in the history's order.
+  claim every j in 0..result.size {
+    every i in 0..j {
+      (result[i].dialect, result[i].word) < (result[j].dialect, result[j].word)
+    }
+  }
+
+  // Each comes from its own word's list of changes, so the rules on loans and splits hold of it.
+  claim every lineage in result {
+    history.dialects.get(lineage.dialect) is some(dialect) and lineage.follows_word_in(dialect)
+  }
+
+  // Nothing happens to a loan in a century before its arrival.
+  claim every lineage in result {
+    if history.dialects[lineage.dialect].words[lineage.word].borrowed_in is some(arrival) {
+      every stage in lineage.stages { arrival <= stage.century }
+    }
+  }
+
   divider = history.phonology.divider()
   var lineages = List<Lineage>()
-  for dialect_index, dialect in history.dialects {
-    for word_index, word in dialect.words {
-      start = divider.divide(word.sounds)
-      var lineage = Lineage { dialect: dialect_index, word: word_index, start, stages: [] }
-      for changes in dialect.changes_by_century(word_index) {
-        if lineage.next_stage(divider, changes) is some(stage) { lineage.stages.push(stage) }
-      }
+  for index, dialect in history.dialects {
+    for word in 0..dialect.words.size {
+      invariant every lineage in lineages { (lineage.dialect, lineage.word) < (index, word) }
 
-      lineages.push(lineage)
+      lineages.push(trace_word(divider, index, dialect, word))
     }
   }
 
