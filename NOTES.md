@@ -8,6 +8,9 @@
   that's written first gets it, and within one change the leftmost place does.
 - **What are the "two histories"?** They're taken to be the two runs of one history file, and not
   two files.
+- **When has one change blocked another?** Here it's when a rewrite takes away a place where the other
+  could have applied just then. It's marked even if something else would have taken that place
+  later, or a later rewrite gives it back. Enabling is marked only if the change does apply there.
 
 ## Rules that must always hold
 1. In sequential mode, every word comes out exactly as the old module makes it.
@@ -39,5 +42,7 @@
   that those were added. A century in which nothing happened to the word has no row.
 - A row names the dialect that the lineage was in at the end of its century.
 - Marks are only made within a century, since both modes let one century's changes see the last's.
+- If a change wanted any of what a rewrite replaced, and applies to any of what it wrote, it was
+  overlapped, and neither blocked nor enabled. So `t r > r t` overlaps `t > d`.
 - Only the first mistake in a history is reported. A control character in a line is a mistake.
 - Nothing limits a word's length, so dozens of changes that each double it will exhaust memory.

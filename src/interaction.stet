@@ -37,6 +37,17 @@ fn is_same_place(earlier: Site, rewrite: Site, later: Site) -> Bool {
     or (moves and later.start == earlier.start - removed + added)
 }
 
+// Whether `earlier` was in what a rewrite replaced, and `later` is in what it wrote. The rewrite
+// has then only moved the site, as tr > rt moves a t, and has neither blocked nor enabled anything.
+fn is_same_stretch(earlier: Site, rewrite: Site, later: Site) -> Bool {
+  end = rewrite.start + rewrite.replacement.size
+  earlier.overlaps(rewrite) and later.overlaps(Site { start: rewrite.start, end, replacement: [] })
+}
+
+fn Waiting.kept_as(self, take site: Site, rewrite: Site, overlap: Link) -> Waiting {
+  Waiting { site, links: if @site.overlaps(rewrite) { @links + [overlap] } else { @links } }
+}
+
 // Follows one change's sites through each rewrite, until the change has had its turn.
 fn links_to(
   divider: Divider,
@@ -59,19 +70,23 @@ fn links_to(
       sites.retain(site => site.start >= sequential.resume_at(step.site))
     }
 
-    var next = List<Waiting>()
+    overlap = Link { step: index, effect: :overlapped, affected }
+    var next = List<Waiting>(), displaced = List<Waiting>()
     for earlier in waiting {
-      at = sites.find_where(site => is_same_place(earlier.site, step.site, site)) else {
+      if sites.find_where(site => is_same_place(earlier.site, step.site, site)) is some(at) {
+        next.push(earlier.kept_as(sites.remove(at), step.site, overlap))
+      } else {
+        displaced.push(earlier)
+      }
+    }
+
+    // These come second, so that they can't take a site from one that kept its very place.
+    for earlier in displaced {
+      if sites.find_where(site => is_same_stretch(earlier.site, step.site, site)) is some(at) {
+        next.push(earlier.kept_as(sites.remove(at), step.site, overlap))
+      } else {
         links.push(Link { step: index, effect: :blocked, affected })
-        continue
       }
-
-      var kept = Waiting { site: sites.remove(at), links: earlier.links }
-      if earlier.site.overlaps(step.site) {
-        kept.links.push(Link { step: index, effect: :overlapped, affected })
-      }
-
-      next.push(kept)
     }
 
     for site in sites {

@@ -1,4 +1,5 @@
 import random
+import ./mark_model
 import ./samples { Letter, Neighbor, Rewrite, Rule, Rules, Word }
 import ./simultaneous
 
@@ -32,6 +33,18 @@ test "two changes rewrite one sound" {
   expect marked("ta", ["a > e", "V > i"]) == ["A overlapped B: ta > te"]
 }
 
+test "a rewrite that only moves a site has neither blocked nor enabled its change" {
+  expect marked("tra", ["t r > r t", "t > d"]) == ["A overlapped B: tra > rta"]
+  expect marked("rt", ["t > r e t", "t > d"]) == ["A overlapped B: rt > rret"]
+  expect marked("taa", ["V V > e", "V > i / _ #"]) == ["A overlapped B: taa > te"]
+  expect marked("tra", ["r > 0", "C V > 0"]) == ["A overlapped B: tra > ta"]
+}
+
+test "a rewrite can block a change in one place and enable it in another" {
+  expect marked("ape", ["e > 0", `{e p} > s / _ #`])
+    == ["A blocked B: ape > ap", "A enabled B: ape > ap"]
+}
+
 test "the mark names the change that mattered, wherever the site has moved" {
   expect marked("staba", ["0 > e / # _", "V > 0 / _ #", "t > d", "b > p / _ #"])
     == ["B enabled D: estaba > estab"]
@@ -61,32 +74,50 @@ test "changes that don't meet have no marks" {
   expect marked("kaba", ["k > 0", "0 > s / _ b", "b > p", "a > e"]).is_empty()
 }
 
+fn Mark.is_about(self, change: Change) -> Bool { (@affected else @cause) == change.name }
+
+fn expect_true_marks(changes: [Change], start: Form, found: [Mark]) {
+  true_marks = mark_model.true_marks(changes, start)
+  expect found.filter(mark => not true_marks.has(mark)) == []
+
+  // Every loss is marked. So is all the rest if the change lost nothing, since then there's no
+  // doubt about which of two sites in one place it went on to use.
+  for change in changes {
+    about = true_marks.filter(mark => mark.is_about(change))
+    losses = about.filter(mark => mark.effect == :blocked)
+    owed = if losses.is_empty() { about } else { losses }
+    expect owed.filter(mark => not found.has(mark)) == []
+  }
+}
+
 fn expect_explained(word: Word, rules: [Rule]) {
   changes = lettered(rules.map(rule => rule.text()))
   start = samples.form(samples.spelling(word))
   divider = samples.phonology().divider()
   run = sequential.run(divider, changes, start)
   found = marks(samples.phonology(), divider, changes, start)
+  expect_true_marks(changes, start, found)
 
   at_once = simultaneous.rewrite(start, simultaneous.choose(changes, start))
   if at_once != run.form.sounds { expect not found.is_empty() }
 
   // If a change applies more or less often than it could at the start, a mark says why.
   for index, change in changes {
-    effects =
-      found.filter(mark => (mark.affected else mark.cause) == change.name).map(mark => mark.effect)
+    effects = found.filter(mark => mark.is_about(change)).map(mark => mark.effect)
     gained = run.steps.count(step => step.change == index) - change.sites(start).size
     if gained > 0 { expect effects.has(:enabled) }
     if gained < 0 { expect effects.has(:blocked) }
   }
 }
 
-test "no separation goes unmarked" (word: Word, rules: Rules) { expect_explained(word, rules) }
+test "every mark is true, and no separation goes unmarked" (word: Word, rules: Rules) {
+  expect_explained(word, rules)
+}
 
 fn pick<T: Copy>(edit rng: random.Rng, choices: [T]) -> T { choices[rng.below(choices.size)] }
 
 // Generated changes seldom apply twice to a word, so these have looser environments.
-test "no separation goes unmarked when changes are crowded" {
+test "every mark is true, and no separation goes unmarked, when changes are crowded" {
   var rng = random.new(1)
   neighbors: List<Neighbor> = [Neighbor.anything, :anything, :anything] + Neighbor.all
   for _ in 0..3000 {
