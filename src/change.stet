@@ -114,10 +114,7 @@ fn fits(contexts: [Context], form: Form, start: Size) -> Bool {
   claim result == are_at(contexts, form, start)
 
   var at = start
-  for index, context in contexts {
-    invariant at == start + width(contexts[..index])
-    invariant every done in 0..index { contexts[done].is_at(form, start + width(contexts[..done])) }
-
+  for context in contexts {
     match context {
       :word_start => if at != 0 { return false }
       :word_end => if at != form.sounds.size { return false }

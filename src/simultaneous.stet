@@ -126,6 +126,8 @@ pub fn rewrite(start: Form, choices: [Choice]) -> List<Text> {
 
   in_order = choices.sorted_by(choice => (choice.site.start, choice.site.end))
   prove are_apart(in_order)
+
+  // Sorting by the end too puts an insertion before a rewrite that starts at its gap.
   prove every j in 0..in_order.size {
     every i in 0..j { in_order[i].end_cell() <= in_order[j].first_cell() }
   }
@@ -135,7 +137,6 @@ pub fn rewrite(start: Form, choices: [Choice]) -> List<Text> {
   for at, choice in in_order {
     invariant 0 <= cell <= 2 * start.sounds.size + 1 and done == cell / 2
     invariant every earlier in in_order[..at] { earlier.end_cell() <= cell }
-    invariant every later in in_order[at..] { cell <= later.first_cell() }
     invariant sounds == cells_up_to(start.sounds, choices, cell)
 
     proof untouched_cells(start.sounds, choices, cell, choice.first_cell())

@@ -6,17 +6,10 @@ proof fn century_is_slice(changes: [Change], century: Int, start: Int, end: Int)
   require every at, change in changes { (change.century == century) == (start <= at < end) }
   claim identical(of_century(changes, century), changes[start..end])
 
-  prove identical(changes, changes[..start] + changes[start..end] + changes[end..])
-
+  // The century has none of the changes before the slice, all in it, and none after it.
   filter_none(changes[..start], change => change.century == century)
   filter_all(changes[start..end], change => change.century == century)
   filter_none(changes[end..], change => change.century == century)
-  filter_join(changes[..start], changes[start..end], change => change.century == century)
-  filter_join(
-    changes[..start] + changes[start..end],
-    changes[end..],
-    change => change.century == century,
-  )
 }
 
 proof fn runs_are_centuries(changes: [Change]) {

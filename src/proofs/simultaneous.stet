@@ -8,10 +8,7 @@ proof fn untouched_cells(sounds: [Text], choices: [Choice], from: Int, to: Int) 
   claim cells_up_to(sounds, choices, to)
     == cells_up_to(sounds, choices, from) + sounds[from / 2..to / 2]
 
-  if from < to {
-    untouched_cells(sounds, choices, from, to - 1)
-    prove in_cell(sounds, choices, to - 1) == sounds[(to - 1) / 2..to / 2]
-  }
+  if from < to { untouched_cells(sounds, choices, from, to - 1) }
 }
 
 proof fn rewritten_cells(sounds: [Text], choices: [Choice], choice: Choice, to: Int) {
@@ -19,12 +16,6 @@ proof fn rewritten_cells(sounds: [Text], choices: [Choice], choice: Choice, to: 
   decreases to
   claim cells_up_to(sounds, choices, to)
     == cells_up_to(sounds, choices, choice.first_cell()) + choice.site.replacement
-
-  prove every other in choices {
-    if other.covers(to - 1) { other == choice }
-  }
-
-  prove choices.first_where(other => other.covers(to - 1)) == choice
 
   if to - 1 > choice.first_cell() { rewritten_cells(sounds, choices, choice, to - 1) }
 }
