@@ -105,6 +105,7 @@ pub fn Change.needs_syllables(self) -> Bool {
     or @after.any(context => context is :syllable_start | :syllable_end)
 }
 
+// Any other change loses nothing by being matched against a form that isn't.
 pub proof fn only_sounds_matter(change: Change, one: Form, other: Form, start: Int) {
   require not change.has_syllable_edge(), one.sounds == other.sounds
   claim change.applies_at(one, start) == change.applies_at(other, start)

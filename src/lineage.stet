@@ -18,7 +18,15 @@ pub data Stage {
   choices: ProofOnly<List<Choice>>,  // Those that simultaneous mode made.
 }
 
-pub fn Stage.differs(self) -> Bool { @sequential.form.sounds != @simultaneous.form.sounds }
+pub fn Stage.differs(self) -> Bool {
+  spec one = @sequential.form.sounds
+  spec other = @simultaneous.form.sounds
+
+  // The claims on the report all rest on this: any sound counts, and nothing else does.
+  claim result == (one.size != other.size or any at, sound in one { sound != other[at] })
+
+  @sequential.form.sounds != @simultaneous.form.sounds
+}
 
 // One word of one dialect, from its arrival on. `dialect` and `word` are positions in the history.
 // There's a stage for each century in which a change applied in either mode.
