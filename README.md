@@ -34,7 +34,7 @@ The comparison begins like this, and examples/talu.report has the rest.
 
 A line with a `*` shows a rewrite in the sequential run that mattered to a later one in its century.
 It **enabled** a change (feeding), **blocked** one (bleeding), or **overlapped** one, which then
-rewrote the same place again.
+rewrote some of the same stretch again.
 
 The exit code is 0 whether or not the runs separate, 1 for a mistake in the history, 2 for a wrong
 option or unreadable input, and 3 if the output was lost.
@@ -65,27 +65,41 @@ a set in the result pairs up, sound by sound, with the one at the same position 
 `{p t k} > {b d g} / V _ V`.
 
 ## What's proved, and what's tested
-**Proved**, for every input:
-- In the list of changes that's kept for each word, a borrowed word starts with none, and never has
-  one from a century before its arrival. A new change is added for every word of its dialect.
-- A new dialect starts with its parent's words and changes. Adding a change or a word to one dialect
-  leaves every other dialect exactly as it was.
-- Simultaneous mode only chooses rewrites that match the word as the century found it, and never two
-  that share a sound or a gap. It passes one over only for an overlapping one from the same change
-  or an earlier one.
-- In sequential mode, a change can't keep feeding itself: it rewrites a word of n sounds at most
-  n + 1 times.
-- Among the traced lineages, every one whose two forms ever differ is selected for the report, and
-  none differs in a century before the one that's put first.
+The proofs begin with a history that has been read, and stop at the list of lineages to print. They
+take the syllable breaks as Python gives them, and don't say that a run finishes without a panic.
+
+**Proved**, for every such history:
+- **Words and loans.** An added word has the sounds and gloss that were given, and the current
+  century. Its dialect's other words stay as they were. Its list of changes starts empty, and never
+  has one from a century before its arrival. A new change joins the list of every word of its dialect.
+- **Splits.** A new dialect starts with its parent's words and changes. Adding a change or a word to
+  one dialect leaves every other dialect exactly as it was.
+- **Lineages.** Every word of every dialect has exactly one. It starts with the word's sounds, and
+  goes through that word's list of changes and no others, a whole century at a time and in order.
+  Each mode goes on from its own last form, by its rules below.
+- **Matching.** A change applies just where the word has its target, with its environment on either
+  side, unless the sounds would stay as they are. It writes its result's sounds, or their partners.
+- **Simultaneous mode** only chooses rewrites that apply to the word as the century found it, and never
+  two that share a sound or a gap. It passes one over only for an overlapping one from an earlier
+  change, or from further left in the same change. Each chosen rewrite is made once, in its place,
+  and the other sounds are kept in order.
+- **Sequential mode** gives each change its turn, from left to right, and goes on after what it has
+  just written. It makes every rewrite that this scan meets and no other, with the word divided again
+  wherever syllables matter. A change rewrites a word of n sounds at most n + 1 times.
+- **The report's list** has each lineage whose two forms ever differ, once, and no other. They're in
+  order of the century in which they first differ, then of dialect and then of word. That settles
+  which word is first in a tie.
 
 **Only tested:**
 - That sequential mode matches the old module. It's compared word for word on generated histories,
   and on random ones of up to 1,000 words and 20 centuries.
-- Reading a history, deciding whether a change matches, making the chosen rewrites, tracing each word
-  through its list of changes, and printing. So the rules on loans and splits are also tested from
-  the file to the final words, in both modes.
-- The marks, and that every separation has one.
-- All of the Python.
+- Reading a history and its changes, and printing, with the spellings and the names of dialects and
+  changes. test/whole_report.py compares every printed line with a model's, on random histories. The
+  rules on loans and splits are also tested from the file to the final words, in both modes.
+- The marks. On generated changes, and in the reports of random histories, each mark has to be true:
+  its cause made that rewrite, and the other change then lost a place, or gained or kept one and
+  applied there. Every loss has to be marked, and every separation has to have a mark.
+- All of the Python, and that it's given the history's vowels and onsets.
 
 **Checked on every call:** the syllable breaks that Python returns are in order and inside the word,
 and a word's syllables are never used between a rewrite and its next division.
