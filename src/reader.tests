@@ -53,6 +53,12 @@ test "mistakes among the declarations" {
   expect refusal("vowels \x1b") == "1: the line has a control character in it"
 }
 
+// The old module drops only one, and then skips the first line without a word.
+test "a second byte-order mark is refused" {
+  expect refusal("\u{feff}\u{feff}vowels o\n{samples.declarations}word po sun")
+    == "1: the line begins with a stray byte-order mark"
+}
+
 test "mistakes among the events" {
   top = samples.declarations
   expect refusal("{top}vowels o") == "5: 'vowels' can't come after the language's line"
