@@ -41,6 +41,35 @@ test "in sequential mode, a whole history matches the old module" (events: Event
   expect vocabulary(text, :sequential) == OldSimulator.run(text)
 }
 
+const tidy_history = """
+  vowels a e
+  consonants p t
+  class X = p t
+  onsets pt
+  language Old
+  word papta the sun
+  century 1
+  change Old swap: \{a e} > \{e a} / X _ .
+  split New from Old
+  borrow New ta salt
+  change New loss: t > 0 / # _
+  """
+
+// Spaces, line endings, characters that can't be seen, and those that mean something in a history.
+const odd_characters = " \t\u{a0}\u{2003}\u{3000}\n\r\x0b\x0c\x1c\u{85}\u{2028}"
+  + "\u{feff}\u{200b}\u{2060}\u{ad}\u{303}#.:-_/>\{}=0∅\\|"
+
+test "an untidy history is refused, or else matches the old module" {
+  expect vocabulary(tidy_history, :sequential) == OldSimulator.run(tidy_history)
+
+  odd = "{each(odd_characters.char_list())}".repeat(each(1, 2))
+  for at in 0..=tidy_history.size {
+    text = "{tidy_history[..at]}{odd}{tidy_history[at..]}"
+    words = vocabulary(text, :sequential) catch reader.BadHistory(_) { continue }
+    expect words == OldSimulator.run(text)
+  }
+}
+
 test "a word that doubles twelve times matches the old module" {
   text = samples.history(List.filled(12, Event.change(:original, samples.Rule {
     rewrite: :add_vowel,
