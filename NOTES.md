@@ -44,5 +44,6 @@
 - Marks are only made within a century, since both modes let one century's changes see the last's.
 - If a change wanted any of what a rewrite replaced, and applies to any of what it wrote, it was
   overlapped, and neither blocked nor enabled. So `t r > r t` overlaps `t > d`.
-- Only the first mistake in a history is reported. A control character in a line is a mistake.
+- Only the first mistake in a history is reported. A control character in a line is a mistake, and so
+  is a byte-order mark at the start of a line, apart from one that begins the file.
 - Nothing limits a word's length, so dozens of changes that each double it will exhaust memory.

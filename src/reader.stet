@@ -144,7 +144,7 @@ fn record(edit history: History, names: Notation, keyword: Str, rest: [Str]) {
 
 pub fn read(text: Str) -> History {
   var names = Notation { phonology: Phonology {} }, started: History? = none
-  lines = text.trim_prefix("\u{feff}").lines()
+  lines = text.lines()  // This drops one byte-order mark, as the old module does.
   for index, line in lines {
     {
       if line.char_list().any(char => char != '\t' and char.is_unsafe_to_print()) {
@@ -154,6 +154,10 @@ pub fn read(text: Str) -> History {
       words = unicode.words(line)
       keyword = words.first() else continue
       if keyword.starts_with("#") { continue }
+      if keyword.starts_with("\u{feff}") {
+        fail mistake("the line begins with a stray byte-order mark")
+      }
+
       if edit started is some(history) {
         record(edit history, names, keyword, words[1..])
       } else {
