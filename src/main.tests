@@ -81,3 +81,21 @@ test "histories that agree, or have no words, never separate" with scenarios {
       == CommandResult { stdout: "The two histories never separate.\n" }
   })
 }
+
+const small_language = "vowels a\nconsonants t\nlanguage Old\nword ata sun\n"
+
+test "one mode's words are listed even if they'd grow without bound in the other" with scenarios {
+  // In turn, these two undo each other. At once, the first doubles every t in every century.
+  pair = "change Old gemination: t > t t\nchange Old degemination: t t > t\n"
+  repeated = List.filled_by(40, century => "century {century}\n{pair}").join("")
+
+  // At once, only the first of these applies. In turn, each doubles the last one's work.
+  crowded = "century 1\n" + "change Old gemination: t > t t\n".repeat(40)
+
+  with_tool(() => {
+    expect run_command("--words sequential", input: small_language + repeated)
+      == CommandResult { stdout: "Old  a.ta  sun\n" }
+    expect run_command("--words simultaneous", input: small_language + crowded)
+      == CommandResult { stdout: "Old  at.ta  sun\n" }
+  })
+}
