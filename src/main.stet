@@ -5,6 +5,8 @@ import system
 import ./lineage { Mode }
 import ./reader
 import ./report
+import ./sequential
+import ./simultaneous
 
 // Runs a language's history with its sound changes applied in sequence and simultaneously.
 data Options {
@@ -22,6 +24,10 @@ fn read_input(file: cli.File?) -> List<u8> {
 }
 
 fn run(options: Options) {
+  // A word can grow without bound in one mode alone, so listing the other's words never runs it.
+  claim if options.words == :sequential { simultaneous.choose never called }
+  claim if options.words == :simultaneous { sequential.run never called }
+
   bytes = read_input(options.history) catch e { fail Failure.read_failed("{e}") }
   text = bytes.utf8() else fail Failure.read_failed("the history isn't UTF-8 text")
   history = reader.read(text) catch e { fail Failure.bad_history("line {e.line}: {e.message}") }
