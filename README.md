@@ -65,7 +65,7 @@ a set in the result pairs up, sound by sound, with the one at the same position 
 `{p t k} > {b d g} / V _ V`.
 
 ## What's proved, and what's tested
-The proofs begin with a history that has been read, and stop at the list of lineages to print. They
+The proofs begin with a history that has been read, and stop at the lineages or words to print. They
 take the syllable breaks as Python gives them, and don't say that a run finishes without a panic.
 
 **Proved**, for every such history:
@@ -77,6 +77,7 @@ take the syllable breaks as Python gives them, and don't say that a run finishes
 - **Lineages.** Every word of every dialect has exactly one. It starts with the word's sounds, and
   goes through that word's list of changes and no others, a whole century at a time and in order.
   Each mode goes on from its own last form, by its rules below.
+- **`--words`** takes every word through its own changes in the same way, and never runs the other mode.
 - **Matching.** A change applies just where the word has its target, with its environment on either
   side, unless the sounds would stay as they are. It writes its result's sounds, or their partners.
 - **Simultaneous mode** only chooses rewrites that apply to the word as the century found it, and never

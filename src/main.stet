@@ -7,6 +7,7 @@ import ./reader
 import ./report
 import ./sequential
 import ./simultaneous
+import ./vocabulary
 
 // Runs a language's history with its sound changes applied in sequence and simultaneously.
 data Options {
@@ -31,10 +32,9 @@ fn run(options: Options) {
   bytes = read_input(options.history) catch e { fail Failure.read_failed("{e}") }
   text = bytes.utf8() else fail Failure.read_failed("the history isn't UTF-8 text")
   history = reader.read(text) catch e { fail Failure.bad_history("line {e.line}: {e.message}") }
-  lineages = lineage.trace_all(history)
   output = match options.words {
-    some(mode) => report.vocabulary(history, lineages, mode)
-    none => report.comparison(history, lineages)
+    some(mode) => report.vocabulary(history, vocabulary.final_forms(history, mode))
+    none => report.comparison(history, lineage.trace_all(history))
   }
 
   io.with_stdout(add => add(output)) catch e {

@@ -2,18 +2,18 @@
 import unicode
 import ./history { History }
 import ./interaction { Mark }
-import ./lineage { Lineage, Mode, Outcome }
+import ./lineage { Lineage, Outcome }
 import ./phonology { Phonology }
-import ./syllables { Divider }
+import ./syllables { Divider, Form }
 
-// Lists every word as it is at the end of the history.
-pub fn vocabulary(history: History, lineages: [Lineage], mode: Mode) -> Text {
-  rows = lineages.map(lineage => {
-    dialect = history.dialects[lineage.dialect]
-    spelling = history.phonology.spell(lineage.latest(mode))
-    row: List<Text> = [dialect.name, spelling, dialect.words[lineage.word].gloss]
-    row
-  })
+// Lists every word. `forms` has a list for each dialect.
+pub fn vocabulary(history: History, forms: [List<Form>]) -> Text {
+  var rows = List<List<Text>>()
+  for index, dialect in history.dialects {
+    for at, word in dialect.words {
+      rows.push([dialect.name, history.phonology.spell(forms[index][at]), word.gloss])
+    }
+  }
 
   unicode.format_table(rows, [])
 }

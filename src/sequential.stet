@@ -89,7 +89,7 @@ pub fn run(divider: Divider, changes: [Change], start: Form) -> Run {
   claim result.form.is_divided()
   claim if start.is_divided() and result.steps.is_empty() { result.form == start }
 
-  var steps = List<Step>(), form = start
+  var steps = List<Step>(), form = copy start
   for index, change in changes {
     invariant leads_to(changes, start.sounds, steps, form.sounds)
     invariant finds_nothing(changes, form, position_after(steps), Position { change: index, at: 0 })
