@@ -201,6 +201,11 @@ pub fn History.split(edit self, parent: Size, name: Str) {
   claim @dialects[count].words == @dialects[parent].words
   claim identical(@dialects[count].changes, @dialects[parent].changes)
 
+  // No word loses or gains any of its past by being in the new dialect.
+  claim every word in 0..@dialects[parent].words.size {
+    identical(@dialects[count].changes_for(word), @dialects[parent].changes_for(word))
+  }
+
   left_in = @century else panic("a century has begun")
   source = @dialects[parent]
   ancestors = source.ancestors + [Ancestor { name: source.name, left_in }]
