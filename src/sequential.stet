@@ -91,6 +91,7 @@ pub fn run(divider: Divider, changes: [Change], start: Form) -> Run {
 
   var steps = List<Step>(), form = copy start
   for index, change in changes {
+    // The earlier changes have had their turns, and no rewrite was added or skipped.
     invariant leads_to(changes, start.sounds, steps, form.sounds)
     invariant finds_nothing(changes, form, position_after(steps), Position { change: index, at: 0 })
 

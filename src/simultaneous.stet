@@ -125,7 +125,6 @@ pub fn rewrite(start: Form, choices: [Choice]) -> List<Text> {
   claim result == with_rewrites(start.sounds, choices)
 
   in_order = choices.sorted_by(choice => (choice.site.start, choice.site.end))
-  prove are_apart(in_order)
 
   // Sorting by the end too puts an insertion before a rewrite that starts at its gap.
   prove every j in 0..in_order.size {
