@@ -11,6 +11,18 @@
 - **When has one change blocked another?** Here it's when a rewrite takes away a place where the other
   could have applied just then. It's marked even if something else would have taken that place
   later, or a later rewrite gives it back. Enabling is marked only if the change does apply there.
+- **Should marks reach across centuries?** They don't, since both modes let one century's changes
+  see the last's. But once a word has separated, a later change may apply in just one mode, and no
+  mark says which earlier change enabled or blocked it.
+- **Should swapping two classes be metathesis?** As in the old module, a class in the result pairs up
+  by position. So with `r l` and `t d`, `Liquid Stop > Stop Liquid` turns `alte` into `adre` and not
+  `atle`, with no warning. Refusing it would also refuse a history that means the pairing.
+- **Should a word's length be limited?** Nothing limits it, since the old module doesn't. So a word
+  that keeps doubling, in either mode, stalls the comparison. That takes about 13 doublings in one
+  century, or 18 in all. `t > t t` and then `t t > t` is one doubling in simultaneous mode.
+- **Should a row name the dialect that a loan or a change came in?** It names the one that the
+  lineage was in at the end of its century. So a loan from just before a split is shown in the new
+  dialect, under the new name.
 
 ## Rules that must always hold
 1. In sequential mode, every word comes out exactly as the old module makes it.
@@ -40,10 +52,7 @@
   dialect. It's shown even if its two forms agree again later.
 - Lineages are listed by the century in which they separate, then by dialect and by word, in the order
   that those were added. A century in which nothing happened to the word has no row.
-- A row names the dialect that the lineage was in at the end of its century.
-- Marks are only made within a century, since both modes let one century's changes see the last's.
 - If a change wanted any of what a rewrite replaced, and applies to any of what it wrote, it was
   overlapped, and neither blocked nor enabled. So `t r > r t` overlaps `t > d`.
 - Only the first mistake in a history is reported. A control character in a line is a mistake, and so
   is a byte-order mark at the start of a line, apart from one that begins the file.
-- Nothing limits a word's length, so dozens of changes that each double it will exhaust memory.

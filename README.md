@@ -37,7 +37,7 @@ It **enabled** a change (feeding), **blocked** one (bleeding), or **overlapped**
 rewrote some of the same stretch again.
 
 The exit code is 0 whether or not the runs separate, 1 for a mistake in the history, 2 for a wrong
-option or unreadable input, and 3 if the output was lost.
+option or unreadable input, and 3 if the output was lost. A closed pipe gives 141.
 
 ## Writing a history
 A history is UTF-8 text, and things happen in the order that they're written. A line that begins
@@ -93,13 +93,14 @@ take the syllable breaks as Python gives them, and don't say that a run finishes
 
 **Only tested:**
 - That sequential mode matches the old module. It's compared word for word on generated histories,
-  and on random ones of up to 1,000 words and 20 centuries.
+  on random ones of up to 1,000 words and 20 centuries, and on one with odd characters put into it.
 - Reading a history and its changes, and printing, with the spellings and the names of dialects and
   changes. test/whole_report.py compares every printed line with a model's, on random histories. The
   rules on loans and splits are also tested from the file to the final words, in both modes.
 - The marks. On generated changes, and in the reports of random histories, each mark has to be true:
   its cause made that rewrite, and the other change then lost a place, or gained or kept one and
-  applied there. Every loss has to be marked, and every separation has to have a mark.
+  applied there. Every loss has to be marked, and every separation has to have a mark. An enabling
+  or an overlap has to be marked only if that change lost no place in that century.
 - All of the Python, and that it's given the history's vowels and onsets.
 
 **Checked on every call:** the syllable breaks that Python returns are in order and inside the word,
