@@ -1,19 +1,6 @@
 # Notes
 
 ## Open questions
-- **How much happens at once in simultaneous mode?** The spec doesn't say. Here it's all of a
-  century's changes, at all their places in the word. If it were one change at a time, no change
-  could ever enable or block another in just one of the modes.
-- **What if two simultaneous changes want the same sound, or the same gap between sounds?** The one
-  that's written first gets it, and within one change the leftmost place does.
-- **What are the "two histories"?** They're taken to be the two runs of one history file, and not
-  two files.
-- **When has one change blocked another?** Here it's when a rewrite takes away a place where the other
-  could have applied just then. It's marked even if something else would have taken that place
-  later, or a later rewrite gives it back. Enabling is marked only if the change does apply there.
-- **Should marks reach across centuries?** They don't, since both modes let one century's changes
-  see the last's. But once a word has separated, a later change may apply in just one mode, and no
-  mark says which earlier change enabled or blocked it.
 - **Should swapping two classes be metathesis?** As in the old module, a class in the result pairs up
   by position. So with `r l` and `t d`, `Liquid Stop > Stop Liquid` turns `alte` into `adre` and not
   `atle`, with no warning. Refusing it would also refuse a history that means the pairing.
@@ -25,7 +12,8 @@
   dialect, under the new name.
 
 ## Rules that must always hold
-1. In sequential mode, every word comes out exactly as the old module makes it.
+1. In sequential mode, every word comes out exactly as the old module makes it, for every history
+   that's accepted. The old module doesn't change.
 2. A borrowed word is never affected by changes that came before its arrival.
 3. After a split, a change in one dialect never alters the other.
 4. In simultaneous mode, no change sees what another change of its century did, and no sound is
@@ -35,6 +23,14 @@
 6. Wherever a word separates, I'm told which change enabled, blocked or overlapped which.
 
 ## Other rules that a user would notice
+- The "two histories" are the two runs of one history file.
+- In simultaneous mode a whole century applies at once. If two changes want the same sound, or the
+  same gap between sounds, the one that's written first gets it, and then the leftmost place does.
+- Blocking is judged at the moment of the rewrite, which takes away a place where the other change
+  could have applied just then. It's marked even if something else would have taken that place
+  later, or a later rewrite gives it back. Enabling is marked only if the change does apply there.
+- Marks stay within a century. So once a word has separated, a later change may apply in just one
+  mode with no mark.
 - Each vowel makes one syllable, which takes the longest onset that it can. A word with no vowel is
   one syllable. Declare a diphthong as one vowel. All dialects share the sounds, classes and onsets.
 - Sequential mode divides a word again after every rewrite. A change's scan goes on after what it has
