@@ -99,3 +99,38 @@ test "one mode's words are listed even if they'd grow without bound in the other
       == CommandResult { stdout: "Old  at.ta  sun\n" }
   })
 }
+
+const with_classes = """
+  vowels a e
+  consonants t k d g r l
+  class Liquid = r l
+  class Stop = t k
+  class Voiced = d g
+  language Talu
+  word alte high
+  word atga stone
+  century 1
+
+  """
+
+test "a class that changes place is refused, with its line and its name" with scenarios {
+  (rule, class) = each(("Liquid Stop > Stop Liquid", "Stop"), ("Stop Voiced > Voiced", "Voiced"))
+  options = each("", "--words sequential", "--words simultaneous")
+  stderr = "soundstep: line 10: '{class}' changes place, but classes pair by position; "
+    + "to ask for that pairing, put it in braces after the >, as \{{class}}\n"
+  with_tool(() => {
+    expect run_command(options, input: "{with_classes}change Talu moving: {rule}\n")
+      == CommandResult { exit_code: 1, stderr }
+  })
+}
+
+test "a class that keeps its place, or is in braces, pairs by position" with scenarios {
+  changes = """
+    change Talu voicing: Stop Voiced > Voiced Voiced
+    change Talu pairing: Liquid Stop > \{Stop} \{Liquid}
+    """
+  with_tool(() => {
+    expect run_command("--words sequential", input: with_classes + changes)
+      == CommandResult { stdout: "Talu  ak.re  high\nTalu  ad.ga  stone\n" }
+  })
+}
