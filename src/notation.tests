@@ -29,3 +29,82 @@ test "a class can be named, and can stand inside braces" {
 
   expect notation.read_change("", 1, `{Lip V} > s`).target == [["p", "b", "a", "e", "i"]]
 }
+
+// All but the last two classes have two sounds, so that any of them can pair with any other.
+fn two_of_each() -> Notation {
+  Notation {
+    phonology: Phonology { vowels: ["a", "e"], consonants: ["t", "r"] },
+    classes: Map.of_pairs([("Mixed", ["r", "a"]), ("Lone", ["t"]), ("Twice", ["e", "e"])]),
+  }
+}
+
+// Every row of one to three items.
+fn rows_of(items: [Text]) -> List<List<Text>> {
+  var rows = List<List<Text>>()
+  for first in items {
+    rows.push([first])
+    for second in items {
+      rows.push([first, second])
+      for third in items { rows.push([first, second, third]) }
+    }
+  }
+
+  rows
+}
+
+fn Notation.read_rows(self, target: [Text], result: [Text]) -> Change {
+  @read_change("", 1, "{target.join(" ")} > {result.join(" ")}")
+}
+
+fn has_no_repeat(row: [Text]) -> Bool { Set.of(row).size == row.size }
+
+test "a change that reorders or drops classes is refused, or each class keeps its own sound" {
+  notation = two_of_each()
+  for target in rows_of(["V", "C", "Mixed", "Lone", "Twice"]).filter(row => has_no_repeat(row)) {
+    for written in rows_of(target).filter(row => has_no_repeat(row)) {
+      change = notation.read_rows(target, written) catch _ { continue }
+      for at, name in written {
+        match change.outputs[at] {
+          :sound(sound) => expect notation.expand([name]).all(matched => matched == sound)
+          :paired(pairs) => expect target[at] == name and pairs.all((from, to) => from == to)
+        }
+      }
+    }
+  }
+}
+
+fn positions(row: [Text], name: Str) -> Set<Int> {
+  var found = Set<Int>()
+  for at, item in row {
+    if item == name { found.add(at) }
+  }
+
+  found
+}
+
+// Returns what a change writes, or else why it's refused.
+fn Notation.outcome(self, target: [Text], result: [Text]) -> Text {
+  "{@read_rows(target, result).outputs}" catch mistake { mistake.message }
+}
+
+test "just the classes that change place are refused, and any other reads as it does in braces" {
+  notation = two_of_each()
+  class = each("V", "C", "Mixed", "Lone", "Twice")
+  rows = rows_of([class, if class == "V" { "C" } else { "V" }, "\{{class}}", `{r t}`])
+  for target in rows {
+    for written in rows {
+      moved = ["V", "C", "Mixed"].filter(name => {
+        (before, after) = (positions(target, name), positions(written, name))
+        not before.has_all(after) and not after.has_all(before)
+      })
+
+      outcome = notation.outcome(target, written)
+      if moved.is_empty() {
+        braced = written.map(item => if item.starts_with("\{") { item } else { "\{{item}}" })
+        expect outcome == notation.outcome(target, braced) and not outcome.contains("changes place")
+      } else {
+        expect moved.any(name => outcome.starts_with("'{name}' changes place"))
+      }
+    }
+  }
+}
