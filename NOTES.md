@@ -1,9 +1,6 @@
 # Notes
 
 ## Open questions
-- **Should swapping two classes be metathesis?** As in the old module, a class in the result pairs up
-  by position. So with `r l` and `t d`, `Liquid Stop > Stop Liquid` turns `alte` into `adre` and not
-  `atle`, with no warning. Refusing it would also refuse a history that means the pairing.
 - **Should a word's length be limited?** Nothing limits it, since the old module doesn't. So a word
   that keeps doubling, in either mode, stalls the comparison. That takes about 13 doublings in one
   century, or 18 in all. `t > t t` and then `t t > t` is one doubling in simultaneous mode.
@@ -36,6 +33,8 @@
 - Sequential mode divides a word again after every rewrite. A change's scan goes on after what it has
   just written, and fills each gap at most once.
 - A `#` or `.` before the `_` is where a word or a syllable starts, and one after it is where one ends.
+- A class that only repeats one sound, as in `class X = p p`, has one sound, so it may change place.
+  If several classes change place, the message names the first of them in the result.
 - A match that would leave the sounds as they are doesn't count as applying, and blocks nothing.
 - A word that's borrowed partway through a century gets only the changes written below it. In
   simultaneous mode, those apply at once to the form that it arrived with.

@@ -64,6 +64,12 @@ empty target or result. In the environment, `#` is a word's edge and `.` is a sy
 a set in the result pairs up, sound by sound, with the one at the same position in the target, as in
 `{p t k} > {b d g} / V _ V`.
 
+A class or a set never moves a sound, so write metathesis sound by sound, as in `l t > t l`. A change
+that looks as if it moves a class is a mistake, as `Liquid Stop > Stop Liquid` and
+`Stop Voiced > Voiced` are. That's when each side names the class at a position where the other side
+doesn't. It goes for any class of two or more sounds, `V` and `C` included, but not for names inside
+braces. So `Liquid Stop > {Stop} {Liquid}` asks for the pairing by position.
+
 ## What's proved, and what's tested
 The proofs begin with a history that has been read, and stop at the lineages or words to print. They
 take the syllable breaks as Python gives them, and don't say that a run finishes without a panic.

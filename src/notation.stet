@@ -45,43 +45,80 @@ fn spaced_out(text: Str) -> Text {
 // An edge before the _ is where a word or a syllable starts, and one after it is where one ends.
 type Side = before | after
 
-fn Notation.read_contexts(self, text: Str, side: Side) -> List<Context> {
+// One part of a row. It has a name if it's a sound or a class that isn't inside braces.
+data Item { context: Context, name: Text? = none }
+
+fn Notation.read_items(self, text: Str, side: Side) -> List<Item> {
   spaced = spaced_out(text)
   tokens = spaced.words().list()
-  var contexts = List<Context>(), at = 0
+  var items = List<Item>(), at = 0
   while at < tokens.size {
     match tokens[at] {
-      "#" => contexts.push(if side == :before { :word_start } else { :word_end })
-      "." => contexts.push(if side == :before { :syllable_start } else { :syllable_end })
+      "#" => items.push(Item { context: if side == :before { :word_start } else { :word_end } })
+      "." => {
+        items.push(Item { context: if side == :before { :syllable_start } else { :syllable_end } })
+      }
       "\{" => {
         size = tokens[at + 1..].find("}") else fail Mistake { message: "a \{ isn't closed" }
         if size == 0 {
           fail Mistake { message: "there are no sounds between \{ and }" }
         }
 
-        contexts.push(:one_of(@expand(tokens[at + 1..at + 1 + size])))
+        items.push(Item { context: :one_of(@expand(tokens[at + 1..at + 1 + size])) })
         at += size + 1
       }
-      else => contexts.push(:one_of(@expand([tokens[at]])))
+      else => items.push(Item { context: :one_of(@expand([tokens[at]])), name: tokens[at] })
     }
 
     at += 1
   }
 
-  contexts
+  items
 }
 
+fn Notation.read_contexts(self, text: Str, side: Side) -> List<Context> {
+  @read_items(text, side).map(item => item.context)
+}
+
+// An item of a target or a result, where there are no edges.
+data Slot { sounds: List<Text>, name: Text? }
+
 // Reads one side of the arrow.
-fn Notation.read_sounds(self, text: Str) -> List<List<Text>> {
+fn Notation.read_slots(self, text: Str) -> List<Slot> {
   if is_nothing(text.trim()) { return [] }
   if text.is_blank() {
     fail Mistake { message: "a side of > is empty; write 0 for nothing" }
   }
 
-  @read_contexts(text, :before).map(context => {
-    :one_of(sounds) = context else fail Mistake { message: "# and . can only come after the /" }
-    sounds
+  @read_items(text, :before).map(item => {
+    :one_of(sounds) = item.context
+      else fail Mistake { message: "# and . can only come after the /" }
+    Slot { sounds, name: item.name }
   })
+}
+
+// Whether `one` names a class at some position where `other` doesn't.
+fn names_alone(one: [Slot], other: [Slot], class: Str) -> Bool {
+  for at, slot in one {
+    if slot.name == class and other.get(at)?.name != class { return true }
+  }
+
+  false
+}
+
+// Such a class looks as if it moves its sound, as in "Liquid Stop > Stop Liquid", but it would pair
+// by position. For a class of one sound, those come to the same thing.
+fn moved_class(target: [Slot], written: [Slot]) -> Text? {
+  for slot in written {
+    if slot.name is some(class)
+        and slot.sounds.any(sound => sound != slot.sounds[0])
+        and names_alone(written, target, class)
+        and names_alone(target, written, class) {
+      return class
+    }
+  }
+
+  none
 }
 
 fn output(sounds: [Text], target: [Text]?) -> Output {
@@ -106,10 +143,16 @@ pub fn Notation.read_change(self, name: Str, century: Int, text: Str) -> Change 
   (before, some(after)) = (environment else "_").cut('_')
     else fail Mistake { message: "an environment needs a _" }
 
-  target = @read_sounds(left)
+  target = @read_slots(left)
+  written = @read_slots(right)
+  if moved_class(target, written) is some(class) {
+    advice = "to ask for that pairing, put it in braces after the >, as \{{class}}"
+    fail Mistake { message: "'{class}' changes place, but classes pair by position; {advice}" }
+  }
+
   var outputs = List<Output>()
-  for at, sounds in @read_sounds(right) {
-    outputs.push(output(sounds, target.get(at).map(t => t[..])))
+  for at, slot in written {
+    outputs.push(output(slot.sounds, target.get(at).map(partner => partner.sounds[..])))
   }
 
   if target.is_empty() and outputs.is_empty() { fail Mistake { message: "0 > 0 changes nothing" } }
@@ -117,7 +160,7 @@ pub fn Notation.read_change(self, name: Str, century: Int, text: Str) -> Change 
   Change {
     name,
     century,
-    target,
+    target: target.map(slot => slot.sounds),
     outputs,
     before: @read_contexts(before, :before),
     after: @read_contexts(after, :after),

@@ -64,9 +64,11 @@ test "a change that reorders or drops classes is refused, or each class keeps it
     for written in rows_of(target).filter(row => has_no_repeat(row)) {
       change = notation.read_rows(target, written) catch _ { continue }
       for at, name in written {
-        match change.outputs[at] {
-          :sound(sound) => expect notation.expand([name]).all(matched => matched == sound)
-          :paired(pairs) => expect target[at] == name and pairs.all((from, to) => from == to)
+        matched = notation.expand([name])
+        expect match change.outputs[at] {
+          :sound(sound) => matched.all(own => own == sound)
+          :paired(pairs) if target[at] == name => pairs.all((own, sound) => own == sound)
+          :paired(pairs) => pairs.all((_, sound) => matched.all(own => own == sound))
         }
       }
     }
