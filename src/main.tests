@@ -134,3 +134,38 @@ test "a class that keeps its place, or is in braces, pairs by position" with sce
       == CommandResult { stdout: "Talu  ak.re  high\nTalu  ad.ga  stone\n" }
   })
 }
+
+const few_sounds = "vowels a e\nconsonants t d s\nlanguage Talu\n"
+
+test "a loan's first row names its borrower, though dialects split off that century"
+    with scenarios {
+  events = """
+    word sa sun
+    century 1
+    borrow Talu ade salt
+    split Coast from Talu
+    change Coast apocope: e > 0 / _ #
+    change Coast devoicing: d > t / _ #
+    split Isle from Coast
+    """
+  stdout = """
+    The two histories separate in century 1, at a.de 'salt' in Coast.
+    Lineages that diverge: 2 of 6.
+
+    a.de 'salt' in Coast
+      century   dialect  sequential               simultaneous
+      1 (loan)  Talu     a.de                     a.de
+      1         Coast    at (apocope, devoicing)  ad (apocope)  <- separate
+        * apocope enabled devoicing: a.de > ad
+
+    a.de 'salt' in Isle
+      century   dialect  sequential               simultaneous
+      1 (loan)  Talu     a.de                     a.de
+      1         Isle     at (apocope, devoicing)  ad (apocope)  <- separate
+        * apocope enabled devoicing: a.de > ad
+
+    """
+  with_tool(() => {
+    expect run_command("", input: few_sounds + events) == CommandResult { stdout }
+  })
+}
