@@ -13,7 +13,7 @@ import sys
 sys.dont_write_bytecode = True
 from same_as_old import langsim, random_history, run_program, vocabulary
 
-Word = collections.namedtuple("Word", "gloss sounds arrival changes")
+Word = collections.namedtuple("Word", "gloss sounds arrival first_dialect changes")
 Site = collections.namedtuple("Site", "start end new")
 Step = collections.namedtuple("Step", "change site before after")
 
@@ -39,9 +39,9 @@ def read(history, phonology):
             case ["century", number]:
                 century = int(number)
             case ["word", spelling, *gloss]:
-                words[original].append(Word(" ".join(gloss), phonology.read(spelling), None, []))
+                words[original].append(Word(" ".join(gloss), phonology.read(spelling), None, original, []))
             case ["borrow", dialect, spelling, *gloss]:
-                words[dialect].append(Word(" ".join(gloss), phonology.read(spelling), century, []))
+                words[dialect].append(Word(" ".join(gloss), phonology.read(spelling), century, dialect, []))
             case ["change", dialect, *text]:
                 change = Change(" ".join(text), century, phonology)
                 for word in words[dialect]:
@@ -53,7 +53,7 @@ def read(history, phonology):
 
 
 def name_in(names, century):
-    return [name for since, name in names if since is None or (century is not None and since <= century)][-1]
+    return [name for since, name in names if since is None or since <= century][-1]
 
 
 def spell(phonology, word):
@@ -152,7 +152,7 @@ class Lineage:
             ([""], []),
             ([f"{self.title} in {names[-1][1]}"], []),
             (["century", "dialect", "sequential", "simultaneous"], []),
-            ([arrival, name_in(names, word.arrival), start, start], []),
+            ([arrival, word.first_dialect, start, start], []),
         ]
         one = other = word.sounds
         for century in sorted({change.century for change in word.changes}):
@@ -244,9 +244,29 @@ def crowded_history(seed):
     return "\n".join(lines) + "\n"
 
 
+def branching_history(seed):
+    """It has loans and splits in any order, and ends with changes that make every lineage diverge."""
+    rng = random.Random(seed)
+    lines = ["vowels a e", "consonants t d", "language D0", "word ade native", "century 0"]
+    dialects = ["D0"]
+    for n in range(1, 16):
+        dialect, roll = rng.choice(dialects), rng.random()
+        if roll < 0.4:
+            dialects.append(f"D{len(dialects)}")
+            lines.append(f"split {dialects[-1]} from {dialect}")
+        elif roll < 0.8:
+            lines.append(f"borrow {dialect} ade loan {n}")
+        else:
+            lines.append(f"century {n}")
+    for dialect in dialects:
+        lines += [f"change {dialect} apocope: e > 0 / _ #", f"change {dialect} devoicing: d > t / _ #"]
+    return "\n".join(lines) + "\n"
+
+
 if __name__ == "__main__":
     histories = [crowded_history(seed) for seed in range(40)]
     histories += [random_history(seed, words=100, centuries=8) for seed in range(5)]
+    histories += [branching_history(seed) for seed in range(10)]
     reports = "".join(map(check, histories))
     for case in ["enabled", "blocked", "overlapped", "itself", "<- rejoin", "(loan)", "∅", "in D2"]:
         assert case in reports, f"no history showed {case}"
