@@ -4,9 +4,6 @@
 - **Should a word's length be limited?** Nothing limits it, since the old module doesn't. So a word
   that keeps doubling, in either mode, stalls the comparison. That takes about 13 doublings in one
   century, or 18 in all. `t > t t` and then `t t > t` is one doubling in simultaneous mode.
-- **Should a row name the dialect that a loan or a change came in?** It names the one that the
-  lineage was in at the end of its century. So a loan from just before a split is shown in the new
-  dialect, under the new name.
 
 ## Rules that must always hold
 1. In sequential mode, every word comes out exactly as the old module makes it, for every history
@@ -18,6 +15,7 @@
 5. The century and word that I'm shown are where the two histories first separate, and no word
    that separates is left out.
 6. Wherever a word separates, I'm told which change enabled, blocked or overlapped which.
+7. A loan's first row names the dialect that borrowed it.
 
 ## Other rules that a user would notice
 - The "two histories" are the two runs of one history file.
@@ -45,6 +43,8 @@
 - Sounds are compared as they're typed, so `ã` as one character isn't `a` with a combining tilde.
 - Each dialect's word is its own lineage, so one that separates before a split is shown once for each
   dialect. It's shown even if its two forms agree again later.
+- A lineage's later rows, and the report's first line, name the dialect that it was in at the end of
+  that century. Its title names the one that it ends in.
 - Lineages are listed by the century in which they separate, then by dialect and by word, in the order
   that those were added. A century in which nothing happened to the word has no row.
 - If a change wanted any of what a rewrite replaced, and applies to any of what it wrote, it was

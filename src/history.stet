@@ -8,8 +8,9 @@ import ./phonology { Phonology }
 pub data Word {
   gloss: Text,
   sounds: List<Text>,
-  borrowed_in: Int?,   // This is none if the word was there from the start.
-  first_change: Size,  // How many changes its dialect had been through when it arrived.
+  borrowed_in: Int?,    // This is none if the word was there from the start.
+  first_dialect: Text,  // The one that it was added to. Any other that has it inherited it.
+  first_change: Size,   // How many changes its dialect had been through when it arrived.
 }
 
 data Ancestor { name: Text, left_in: Int }
@@ -84,13 +85,18 @@ pub fn Dialect.changes_in(self, word: Size, century: Int) -> [Change] {
 }
 
 // What this dialect, or the one that it came from, was called at the end of a century.
-pub fn Dialect.name_in(self, century: Int?) -> Str {
-  @ancestors.first_where(ancestor => century is not some(then) or then < ancestor.left_in)?.name
-    else @name
+pub fn Dialect.name_in(self, century: Int) -> Str {
+  @ancestors.first_where(ancestor => century < ancestor.left_in)?.name else @name
 }
 
 fn Dialect.add_word(edit self, take gloss: Text, take sounds: List<Text>, century: Int?) {
-  @words.push(Word { gloss, sounds, borrowed_in: century, first_change: @changes.size })
+  @words.push(Word {
+    gloss,
+    sounds,
+    borrowed_in: century,
+    first_dialect: @name,
+    first_change: @changes.size,
+  })
 }
 
 fn Dialect.add_change(edit self, take change: Change) {
@@ -162,6 +168,7 @@ pub fn History.add_word(edit self, dialect: Size, gloss: Str, sounds: [Text]) {
     and added.gloss == gloss
     and added.sounds == sounds
     and added.borrowed_in == @century
+    and added.first_dialect == before.name
   claim @dialects[dialect].words[..before.words.size] == before.words
   claim is_same_dialect(@dialects[dialect], before) and @century == old @century
 

@@ -40,7 +40,7 @@ test "a dialect's past goes by its ancestors' names" {
   expect history.begin_century(5)
   history.split(1, "New")
   dialect = history.dialects[2]
-  expect dialect.name_in(none) == "Old"
+  expect dialect.words[0].first_dialect == "Old"
   expect dialect.name_in(each(1, 4)) == "Middle"
   expect dialect.name_in(5) == "New"
 }

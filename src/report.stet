@@ -42,13 +42,13 @@ table turning_point(differed: Bool, differs: Bool) -> Str? {
 fn describe_lineage(history: History, divider: Divider, lineage: Lineage) -> Text {
   phonology = history.phonology
   dialect = history.dialects[lineage.dialect]
-  borrowed_in = dialect.words[lineage.word].borrowed_in
-  arrival = if borrowed_in is some(century) { "{century} (loan)" } else { "start" }
+  word = dialect.words[lineage.word]
+  arrival = if word.borrowed_in is some(century) { "{century} (loan)" } else { "start" }
   start = phonology.spell(lineage.start)
 
   var rows: List<List<Text>> = [
     ["century", "dialect", "sequential", "simultaneous"],
-    [arrival, dialect.name_in(borrowed_in), start, start],
+    [arrival, word.first_dialect, start, start],
   ]
   var differed = false
   for stage in lineage.stages {
