@@ -169,3 +169,40 @@ test "a loan's first row names its borrower, though dialects split off that cent
     expect run_command("", input: few_sounds + events) == CommandResult { stdout }
   })
 }
+
+fn too_long(gloss: Str, century: Int, mode: Mode) -> CommandResult {
+  stderr = "soundstep: in century {century} of {mode.name} mode, '{gloss}' in Talu has more than "
+    + "1,000 sounds, which is too many to compare\n"
+  CommandResult { exit_code: 1, stderr }
+}
+
+// Repeats these lines in each century from the first on.
+fn for_centuries(count: Size, lines: Str) -> Text {
+  List.filled_by(count, at => "century {at + 1}\n{lines}").join("")
+}
+
+test "the comparison refuses a word that keeps doubling in either mode" with scenarios {
+  top = "{few_sounds}word ata father\n"
+  doubling = "change Talu gemination: t > t t\n"
+  undone = "{doubling}change Talu degemination: t t > t\n"
+  with_tool(() => {
+    expect run_command("", input: top + for_centuries(20, undone))
+      == too_long("father", 10, :simultaneous)
+    expect run_command("", input: top + for_centuries(1, doubling.repeat(40)))
+      == too_long("father", 1, :sequential)
+  })
+}
+
+test "1,000 sounds can be compared, and one more can only be listed" with scenarios {
+  thousand =
+    "{few_sounds}word t hush\n" + for_centuries(3, "change Talu tenfold: t > t t t t t t t t t t\n")
+  one_more = "{thousand}century 4\nchange Talu paragoge: 0 > e / _ #\n"
+  shrunk = "{one_more}century 5\nchange Talu apocope: e > 0 / _ #\n"
+  with_tool(() => {
+    expect run_command("", input: thousand)
+      == CommandResult { stdout: "The two histories never separate.\n" }
+    expect run_command("", input: shrunk) == too_long("hush", 4, :sequential)
+    expect run_command("--words {each(Mode.all).name}", input: one_more)
+      == CommandResult { stdout: "Talu  {"t".repeat(1000)}e  hush\n" }
+  })
+}
