@@ -1,0 +1,98 @@
+#!/usr/bin/env python3
+"""Checks that the built program refuses to compare just the histories in which a word gets too long."""
+
+import collections
+import itertools
+import os
+import random
+import re
+import subprocess
+import sys
+
+sys.dont_write_bytecode = True
+from whole_report import at_once, check, langsim, read
+
+LIMIT = 1000
+TOP = ["vowels a e", "consonants t r s", "language D0"]
+
+
+def refusal(history):
+    """Returns the century, mode, gloss and dialect that the message names."""
+    run = subprocess.run([os.environ["PROGRAM"]], input=history, capture_output=True, encoding="utf-8", timeout=30)
+    assert (run.returncode, run.stdout) == (1, ""), (run.returncode, history)
+    return re.search(r"century (\S+) of (\w+) mode, '(.*)' in (\w+)", run.stderr).groups()
+
+
+def first_excess(word, mode):
+    """Returns the century in which a word first passes the limit, or None."""
+    sounds = list(word.sounds)
+    for century, changes in itertools.groupby(word.changes, lambda change: change.century):
+        if mode == "sequential":
+            for change in changes:
+                change.rewrite(sounds)
+                if len(sounds) > LIMIT:
+                    return century
+        else:
+            sounds, _ = at_once(changes, sounds)
+            if len(sounds) > LIMIT:
+                return century
+    return None
+
+
+def check_whole_or_refused(history):
+    """Returns the mode that was refused, or "whole"."""
+    words, _ = read(history, langsim.run("\n".join(TOP)).phonology)
+    excesses = {
+        (str(century), mode, word.gloss, dialect)
+        for dialect in words
+        for word in words[dialect]
+        for mode in ["sequential", "simultaneous"]
+        if (century := first_excess(word, mode)) is not None
+    }
+    if not excesses:
+        check(history)
+        return "whole"
+    named = refusal(history)
+    assert named in excesses, (named, excesses, history)
+    return named[1]
+
+
+def history_near_limit(seed):
+    """Its words are padded with s, which nothing rewrites. Some are too long from the start."""
+    rng = random.Random(seed)
+    word = lambda: "".join(rng.choices("aetr", k=4)).ljust(LIMIT + rng.randint(-4, 1), "s")
+    rules = [
+        "a > e", "e > a a", "t > t t", "t t > t", "r > t e", "V > 0", "e > 0", "t > 0", "V V > e",
+        "0 > e / _ #", "0 > t / # _",
+    ]
+    lines, dialects = TOP + ["word tare short", f"word {word()} long"], ["D0"]
+    for century in [-1, 0, 7]:
+        lines.append(f"century {century}")
+        for n in range(rng.randint(0, 4)):
+            dialect, roll = rng.choice(dialects), rng.random()
+            if roll < 0.15:
+                dialects.append(f"D{len(dialects)}")
+                lines.append(f"split {dialects[-1]} from {dialect}")
+            elif roll < 0.25:
+                lines.append(f"borrow {dialect} {word()} loan {century}.{n}")
+            else:
+                lines.append(f"change {dialect} rule {century}.{n}: {rng.choice(rules)}")
+    return "\n".join(lines) + "\n"
+
+
+def check_sudden_growth():
+    """One change would make 500,000 sounds, which it would take minutes to divide into syllables."""
+    start = "\n".join(TOP) + f"\nword a{'t' * 500}a cluster\ncentury 1\n"
+    growth = f"change D0 growth: t > {'s ' * 1000}"
+    assert refusal(start + growth) == ("1", "sequential", "cluster", "D0")
+    assert refusal(start + "change D0 loss: t > 0\n" + growth) == ("1", "simultaneous", "cluster", "D0")
+
+    # Here the word would be divided again after each of the turn's rewrites.
+    start = "\n".join(TOP) + f"\nword {'ta' * 500} syllables\ncentury 1\n"
+    assert refusal(start + f"change D0 growth: a > {'e ' * 1000} / _ .") == ("1", "sequential", "syllables", "D0")
+
+
+if __name__ == "__main__":
+    outcomes = collections.Counter(check_whole_or_refused(history_near_limit(seed)) for seed in range(80))
+    assert outcomes.keys() == {"whole", "sequential", "simultaneous"}, outcomes
+    check_sudden_growth()
