@@ -1,9 +1,9 @@
 # Notes
 
 ## Open questions
-- **Should a word's length be limited?** Nothing limits it, since the old module doesn't. So a word
-  that keeps doubling, in either mode, stalls the comparison. That takes about 13 doublings in one
-  century, or 18 in all. `t > t t` and then `t t > t` is one doubling in simultaneous mode.
+- **Is a word that's written with more than 1,000 sounds refused?** The limit is given for the end of
+  a turn, or of a century's changes. So such a word is refused if the first change that reaches it
+  leaves it too long, even by not applying. It's compared if no change reaches it.
 
 ## Rules that must always hold
 1. In sequential mode, every word comes out exactly as the old module makes it, for every history
@@ -16,6 +16,7 @@
    that separates is left out.
 6. Wherever a word separates, I'm told which change enabled, blocked or overlapped which.
 7. A loan's first row names the dialect that borrowed it.
+8. A comparison is printed whole or refused: no word is cut short or left out to fit the limit.
 
 ## Other rules that a user would notice
 - The "two histories" are the two runs of one history file.
@@ -49,5 +50,7 @@
   that those were added. A century in which nothing happened to the word has no row.
 - If a change wanted any of what a rewrite replaced, and applies to any of what it wrote, it was
   overlapped, and neither blocked nor enabled. So `t r > r t` overlaps `t > d`.
+- If several words get too long, the message names the first by dialect and then by word, with its
+  dialect. It gives the mode in which that word got too long first, and sequential in a tie.
 - Only the first mistake in a history is reported. A control character in a line is a mistake, and so
   is a byte-order mark at the start of a line, apart from one that begins the file.

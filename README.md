@@ -36,8 +36,13 @@ A line with a `*` shows a rewrite in the sequential run that mattered to a later
 It **enabled** a change (feeding), **blocked** one (bleeding), or **overlapped** one, which then
 rewrote some of the same stretch again.
 
-The exit code is 0 whether or not the runs separate, 1 for a mistake in the history, 2 for a wrong
-option or unreadable input, and 3 if the output was lost. A closed pipe gives 141.
+The comparison refuses a history in which any word has more than 1,000 sounds at the end of a change's
+turn in sequential mode, or after a century's changes in simultaneous mode. It then prints only a
+message with the word's gloss, the century and the mode. `--words` has no limit.
+
+The exit code is 0 whether or not the runs separate, 1 for a mistake in the history or a word that's
+too long, 2 for a wrong option or unreadable input, and 3 if the output was lost. A closed pipe
+gives 141.
 
 ## Writing a history
 A history is UTF-8 text, and things happen in the order that they're written. A line that begins

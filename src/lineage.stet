@@ -7,6 +7,10 @@ import ./syllables { Divider, Form }
 
 pub type Mode = sequential | simultaneous
 
+// A word that can't be compared, and the century in which it first passed the limit in that mode.
+// `dialect` and `word` are positions in the history.
+pub data TooLong { dialect: Size, word: Size, century: Int, mode: Mode }
+
 // What one mode made of a word in one century, and the names of the changes that applied.
 pub data Outcome { form: Form, applied: List<Text> }
 
@@ -58,26 +62,64 @@ spec fn do_nothing(changes: [Change], start: Form, earlier: [Stage]) -> Bool {
     and simultaneous.are_chosen(changes, form_after(start, earlier, :simultaneous), [])
 }
 
-// Whether each century in turn made the next stage or did nothing, and there's no other stage.
-spec fn are_stages_of(centuries: [List<Change>], start: Form, stages: [Stage]) -> Bool {
+// Whether the latest century left the word within the limit, after each turn and in both modes.
+spec fn ends_within(start: Form, stages: [Stage], limit: Int) -> Bool {
+  stage = stages.last() else return start.sounds.size <= limit
+  sequential.turns_end_within(stage.steps, stage.sequential.form, limit)
+    and stage.simultaneous.form.sounds.size <= limit
+}
+
+// Whether each century in turn made the next stage or did nothing, and left the word within the
+// limit, and there's no other stage.
+spec fn are_stages_of(centuries: [List<Change>], start: Form, stages: [Stage], limit: Int) -> Bool {
   changes = centuries.last() else return stages.is_empty()
+  if not ends_within(start, stages, limit) { return false }
+
   past = centuries[..centuries.size - 1]
-  if do_nothing(changes, start, stages) and are_stages_of(past, start, stages) { return true }
+  if do_nothing(changes, start, stages) and are_stages_of(past, start, stages, limit) {
+    return true
+  }
 
   stage = stages.last() else return false
   earlier = stages[..stages.size - 1]
-  stage.is_made_by(changes, start, earlier) and are_stages_of(past, start, earlier)
+  stage.is_made_by(changes, start, earlier) and are_stages_of(past, start, earlier, limit)
 }
 
 // Whether this starts as its word did, and goes through that word's own changes and no others.
-spec fn Lineage.follows_word_in(self, dialect: Dialect) -> Bool {
+spec fn Lineage.follows_word_in(self, dialect: Dialect, limit: Int) -> Bool {
   word = dialect.words.get(@word) else return false
   centuries = dialect.changes_for(@word).chunks_by(change => change.century)
 
   @start.sounds == word.sounds
     and @start.is_divided()
     and history.are_centuries_of(dialect.changes_for(@word), centuries)
-    and are_stages_of(centuries, @start, @stages)
+    and are_stages_of(centuries, @start, @stages, limit)
+}
+
+// Whether these are its century's changes, and they take this lineage past the limit in its mode.
+spec fn TooLong.comes_next(self, past: Lineage, changes: [Change], limit: Int) -> Bool {
+  form = form_after(past.start, past.stages, @mode)
+
+  @dialect == past.dialect
+    and @word == past.word
+    and changes.first()?.century == @century
+    and match @mode {
+      :sequential => sequential.outgrows(changes, form, limit)
+      :simultaneous => simultaneous.outgrows(changes, form, limit)
+    }
+}
+
+// Whether the word passes the limit in that century and mode, and in neither mode before then.
+spec fn TooLong.is_true_in(self, dialect: Dialect, limit: Int) -> Bool {
+  word = dialect.words.get(@word) else return false
+  centuries = dialect.changes_for(@word).chunks_by(change => change.century)
+
+  any past: Lineage {
+    past.start.sounds == word.sounds and any at, changes in centuries {
+      are_stages_of(centuries[..at], past.start, past.stages, limit)
+        and @comes_next(past, changes, limit)
+    }
+  }
 }
 
 pub fn Lineage.latest(self, mode: Mode) -> read Form {
@@ -96,22 +138,36 @@ fn names(changes: [Change], take applied: List<Size>) -> List<Text> {
 }
 
 // Applies one century's changes. Each mode goes on from its own form.
-fn Lineage.next_stage(self, divider: Divider, changes: [Change]) -> Stage? {
+fn Lineage.next_stage(self, divider: Divider, changes: [Change], limit: Int) -> Stage? {
   proved require every change in changes { change.century == changes[0].century }
   proved require form_after(@start, @stages, :sequential).is_divided()
-  claim if result is some(stage) {
-    stage.is_made_by(changes, @start, @stages)
-  } else {
-    do_nothing(changes, @start, @stages)
+  claim if succeeds {
+    if result is some(stage) {
+      stage.is_made_by(changes, @start, @stages) and ends_within(@start, [stage], limit)
+    } else {
+      do_nothing(changes, @start, @stages)
+        and form_after(@start, @stages, :sequential).sounds.size <= limit
+    }
   }
 
+  claim if fails TooLong(found) { found.comes_next(self, changes, limit) }
+
+  century = changes[0].century
+  run = sequential.run_within(divider, changes, @latest(:sequential), limit)
+    else fail TooLong { dialect: @dialect, word: @word, century, mode: :sequential }
+
   at_once = @latest(:simultaneous)
-  run = sequential.run(divider, changes, @latest(:sequential))
   choices = simultaneous.choose(changes, at_once)
   if run.steps.is_empty() and choices.is_empty() { return none }
 
+  // These are counted before they're divided, which is slow for a very long word.
+  sounds = simultaneous.rewrite(at_once, choices)
+  if sounds.size > limit {
+    fail TooLong { dialect: @dialect, word: @word, century, mode: :simultaneous }
+  }
+
   Stage {
-    century: changes[0].century,
+    century,
     steps: proof_only(run.steps),
     choices: proof_only(choices),
     sequential: Outcome {
@@ -119,18 +175,28 @@ fn Lineage.next_stage(self, divider: Divider, changes: [Change]) -> Stage? {
       applied: names(changes, run.steps.map(step => step.change)),
     },
     simultaneous: Outcome {
-      form: divider.divide(simultaneous.rewrite(at_once, choices)),
+      form: divider.divide(sounds),
       applied: names(changes, choices.map(choice => choice.change)),
     },
   }
 }
 
-fn trace_word(divider: Divider, dialect_index: Size, dialect: Dialect, word: Size) -> Lineage {
+fn trace_word(
+  divider: Divider,
+  dialect_index: Size,
+  dialect: Dialect,
+  word: Size,
+  limit: Int,
+) -> Lineage {
   require word < dialect.words.size
-  claim result.dialect == dialect_index and result.word == word
-  claim result.follows_word_in(dialect)
-  claim if dialect.words[word].borrowed_in is some(arrival) {
+  claim if succeeds { result.dialect == dialect_index and result.word == word }
+  claim if succeeds { result.follows_word_in(dialect, limit) }
+  claim if succeeds and dialect.words[word].borrowed_in is some(arrival) {
     every stage in result.stages { arrival <= stage.century }
+  }
+
+  claim if fails TooLong(found) {
+    found.dialect == dialect_index and found.is_true_in(dialect, limit)
   }
 
   start = divider.divide(dialect.words[word].sounds)
@@ -138,36 +204,43 @@ fn trace_word(divider: Divider, dialect_index: Size, dialect: Dialect, word: Siz
   centuries = dialect.changes_by_century(word)
   for at, changes in centuries {
     invariant form_after(lineage.start, lineage.stages, :sequential).is_divided()
-    invariant are_stages_of(centuries[..at], lineage.start, lineage.stages)
+    invariant are_stages_of(centuries[..at], lineage.start, lineage.stages, limit)
 
-    if lineage.next_stage(divider, changes) is some(stage) { lineage.stages.push(stage) }
+    if lineage.next_stage(divider, changes, limit) is some(stage) { lineage.stages.push(stage) }
   }
 
   lineage
 }
 
-pub fn trace_all(history: History) -> List<Lineage> {
-  // Every word of every dialect has a lineage.
-  claim every index, dialect in history.dialects {
+// Fails at the first word that gets more than `limit` sounds.
+pub fn trace_all(history: History, limit: Int) -> List<Lineage> {
+  // A history is refused only for a word that does get too long.
+  claim if fails TooLong(found) {
+    history.dialects.get(found.dialect) is some(dialect) and found.is_true_in(dialect, limit)
+  }
+
+  // Otherwise every word of every dialect has a lineage.
+  claim fails or every index, dialect in history.dialects {
     every word in 0..dialect.words.size {
       any lineage in result { lineage.dialect == index and lineage.word == word }
     }
   }
 
   // None has two, and they're in the history's order.
-  claim every j in 0..result.size {
+  claim fails or every j in 0..result.size {
     every i in 0..j {
       (result[i].dialect, result[i].word) < (result[j].dialect, result[j].word)
     }
   }
 
   // Each comes from its own word's list of changes, so the rules on loans and splits hold of it.
-  claim every lineage in result {
-    history.dialects.get(lineage.dialect) is some(dialect) and lineage.follows_word_in(dialect)
+  claim fails or every lineage in result {
+    history.dialects.get(lineage.dialect) is some(dialect)
+      and lineage.follows_word_in(dialect, limit)
   }
 
   // Nothing happens to a loan in a century before its arrival.
-  claim every lineage in result {
+  claim fails or every lineage in result {
     if history.dialects[lineage.dialect].words[lineage.word].borrowed_in is some(arrival) {
       every stage in lineage.stages { arrival <= stage.century }
     }
@@ -179,7 +252,7 @@ pub fn trace_all(history: History) -> List<Lineage> {
     for word in 0..dialect.words.size {
       invariant every lineage in lineages { (lineage.dialect, lineage.word) < (index, word) }
 
-      lineages.push(trace_word(divider, index, dialect, word))
+      lineages.push(trace_word(divider, index, dialect, word, limit))
     }
   }
 

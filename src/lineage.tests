@@ -1,11 +1,11 @@
 import ./old_simulator { OldSimulator, OldWord }
 import ./reader
-import ./samples { Event, Events, Name, Word }
+import ./samples { Event, Events, Name, Word, no_limit }
 
 // Returns every word at the end of a history.
 fn vocabulary(text: Str, mode: Mode) -> List<OldWord> {
   history = reader.read(text)
-  trace_all(history).map(lineage => {
+  trace_all(history, no_limit).map(lineage => {
     dialect = history.dialects[lineage.dialect]
     gloss = dialect.words[lineage.word].gloss
     OldWord { dialect: dialect.name, gloss, sounds: lineage.latest(mode).sounds }
@@ -126,7 +126,7 @@ test "separations are listed from the earliest, and one that heals still counts"
     change Old devoicing: d > t / _ #
     change Old devoicing: b > p / _ #
     """
-  lineages = trace_all(reader.read("{samples.declarations}{events}"))
+  lineages = trace_all(reader.read("{samples.declarations}{events}"), no_limit)
   expect divergences(lineages).map(found => (found.lineage, found.century))
     == [(2, 1), (3, 1), (0, 2)]
   expect lineages[2].latest(:sequential) == lineages[2].latest(:simultaneous)
@@ -145,5 +145,6 @@ test "the first separation is in the first century that ends with a difference" 
     }
   }
 
-  expect divergences(trace_all(reader.read(samples.history(events)))).first()?.century == expected
+  lineages = trace_all(reader.read(samples.history(events)), no_limit)
+  expect divergences(lineages).first()?.century == expected
 }

@@ -2,7 +2,7 @@
 import unicode
 import ./history { History }
 import ./interaction { Mark }
-import ./lineage { Lineage, Outcome }
+import ./lineage { Lineage, Outcome, TooLong }
 import ./phonology { Phonology }
 import ./syllables { Divider, Form }
 
@@ -96,4 +96,12 @@ pub fn comparison(history: History, lineages: [Lineage]) -> Text {
   }
 
   text
+}
+
+// Says why there's no comparison.
+pub fn too_long(history: History, found: TooLong, limit: Int) -> Text {
+  dialect = history.dialects[found.dialect]
+  "in century {found.century} of {found.mode.name} mode, "
+    + "'{dialect.words[found.word].gloss}' in {dialect.name} "
+    + "has more than {limit.with_commas()} sounds, which is too many to compare"
 }

@@ -79,6 +79,9 @@ pub type Event = next_century | change(Name, Rule) | borrow(Name, Word) | split(
 // This is short for the same reason as Rules.
 pub type Events = List<Event> where it.size <= 12
 
+// Lets a test follow words of any length.
+pub const no_limit = Int.max_value()
+
 // Writes a history file. It leaves out a split that can't happen, and any other event in a dialect
 // that doesn't exist yet happens in the original language.
 pub fn history(events: [Event]) -> Text {

@@ -84,10 +84,59 @@ proof fn dividing_finds_nothing(
   claim finds_nothing(changes, after, from, to)
 }
 
+// Whether the word was within the limit whenever a later change's turn had come, and at the end.
+pub spec fn turns_end_within(steps: [Step], end: Form, limit: Int) -> Bool {
+  end.sounds.size <= limit and turns_begin_within(steps, limit)
+}
+
+spec fn turns_begin_within(steps: [Step], limit: Int) -> Bool {
+  every at, step in steps {
+    previous = if at == 0 { 0 } else { steps[at - 1].change }
+    step.change == previous or step.seen.sounds.size <= limit
+  }
+}
+
+// Whether the word is too long at the end of a turn, or after a rewrite that didn't shorten it. All
+// of a change's rewrites alter the length by the same amount, so that turn would end too long too.
+pub spec fn outgrows(changes: [Change], start: Form, limit: Int) -> Bool {
+  any steps: List<Step>, form: Form {
+    leads_to(changes, start.sounds, steps, form.sounds)
+      and form.sounds.size > limit
+      and (is_no_shorter(steps, form) or has_ended_turn(changes, steps, form))
+  }
+}
+
+spec fn is_no_shorter(steps: [Step], form: Form) -> Bool {
+  steps.last() is some(last) and last.seen.sounds.size <= form.sounds.size
+}
+
+spec fn has_ended_turn(changes: [Change], steps: [Step], form: Form) -> Bool {
+  any turn in 0..changes.size {
+    finds_nothing(changes, form, position_after(steps), Position { change: turn + 1, at: 0 })
+  }
+}
+
 pub fn run(divider: Divider, changes: [Change], start: Form) -> Run {
   claim is_run(changes, start, result.steps, result.form)
   claim result.form.is_divided()
   claim if start.is_divided() and result.steps.is_empty() { result.form == start }
+
+  run_within(divider, changes, start, Int.max_value()) else panic("no word is that long")
+}
+
+// Returns none if the word has more than `limit` sounds at the end of some change's turn.
+pub fn run_within(divider: Divider, changes: [Change], start: Form, limit: Int) -> Run? {
+  claim if result is some(whole) {
+    is_run(changes, start, whole.steps, whole.form)
+      and whole.form.is_divided()
+      and (changes.is_empty() or turns_end_within(whole.steps, whole.form, limit))
+  } else {
+    outgrows(changes, start, limit)
+  }
+
+  claim if result is some(whole) and start.is_divided() and whole.steps.is_empty() {
+    whole.form == start
+  }
 
   var steps = List<Step>(), form = copy start
   for index, change in changes {
@@ -96,6 +145,7 @@ pub fn run(divider: Divider, changes: [Change], start: Form) -> Run {
     invariant finds_nothing(changes, form, position_after(steps), Position { change: index, at: 0 })
 
     needs_syllables = change.needs_syllables()
+    shortens = change.outputs.size < change.target.size
     var at: Size = 0
     spec most_steps = steps.size + form.sounds.size + 1
     while at <= form.sounds.size {
@@ -122,7 +172,15 @@ pub fn run(divider: Divider, changes: [Change], start: Form) -> Run {
       step = Step { change: index, site, seen: proof_only(form) }
       step.apply(edit form)
       steps.push(step)
+      prove leads_to(changes, start.sounds, steps, form.sounds)
+      prove shortens or is_no_shorter(steps, form)
+
+      // The rest of this turn can't bring the word back within the limit, and might take minutes.
+      if not shortens and form.sounds.size > limit { return none }
     }
+
+    prove has_ended_turn(changes, steps, form)
+    if form.sounds.size > limit { return none }
   }
 
   form.ensure_divided(divider)

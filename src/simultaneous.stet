@@ -116,6 +116,13 @@ pub spec fn with_rewrites(sounds: [Text], choices: [Choice]) -> [Text] {
   cells_up_to(sounds, choices, 2 * sounds.size + 1)
 }
 
+// Whether these changes leave the word with more than `limit` sounds.
+pub spec fn outgrows(changes: [Change], start: Form, limit: Int) -> Bool {
+  any choices: List<Choice> {
+    are_chosen(changes, start, choices) and with_rewrites(start.sounds, choices).size > limit
+  }
+}
+
 // Makes the rewrites that `choose` gave for this form.
 pub fn rewrite(start: Form, choices: [Choice]) -> List<Text> {
   proved require are_apart(choices)

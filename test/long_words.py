@@ -75,6 +75,9 @@ def history_near_limit(seed):
                 lines.append(f"split {dialects[-1]} from {dialect}")
             elif roll < 0.25:
                 lines.append(f"borrow {dialect} {word()} loan {century}.{n}")
+            elif roll < 0.45:
+                # The first blocks the second, so the word grows only in simultaneous mode.
+                lines += [f"change {dialect} {century}.{n}{rule}" for rule in ["a: V > r", "b: 0 > e / V _"]]
             else:
                 lines.append(f"change {dialect} rule {century}.{n}: {rng.choice(rules)}")
     return "\n".join(lines) + "\n"
@@ -83,9 +86,9 @@ def history_near_limit(seed):
 def check_sudden_growth():
     """One change would make 500,000 sounds, which it would take minutes to divide into syllables."""
     start = "\n".join(TOP) + f"\nword a{'t' * 500}a cluster\ncentury 1\n"
-    growth = f"change D0 growth: t > {'s ' * 1000}"
+    growth = f"change D0 growth: 0 > {'s ' * 1000} / t _"
     assert refusal(start + growth) == ("1", "sequential", "cluster", "D0")
-    assert refusal(start + "change D0 loss: t > 0\n" + growth) == ("1", "simultaneous", "cluster", "D0")
+    assert refusal(start + "change D0 blocker: t > r\n" + growth) == ("1", "simultaneous", "cluster", "D0")
 
     # Here the word would be divided again after each of the turn's rewrites.
     start = "\n".join(TOP) + f"\nword {'ta' * 500} syllables\ncentury 1\n"
