@@ -97,28 +97,22 @@ fn Notation.read_slots(self, text: Str) -> List<Slot> {
   })
 }
 
-// Whether `one` names a class at some position where `other` doesn't.
-fn names_alone(one: [Slot], other: [Slot], class: Str) -> Bool {
+// The classes of two or more sounds that `one` names at some position where `other` doesn't.
+fn unmatched_classes(one: [Slot], other: [Slot]) -> Set<Text> {
+  var classes = Set<Text>()
   for at, slot in one {
-    if slot.name == class and other.get(at)?.name != class { return true }
+    name = slot.name else continue
+    if other.get(at)?.name != name and Set.of(slot.sounds).size >= 2 { classes.add(name) }
   }
 
-  false
+  classes
 }
 
 // Such a class looks as if it moves its sound, as in "Liquid Stop > Stop Liquid", but it would pair
 // by position. For a class of one sound, those come to the same thing.
 fn moved_class(target: [Slot], written: [Slot]) -> Text? {
-  for slot in written {
-    if slot.name is some(class)
-        and slot.sounds.any(sound => sound != slot.sounds[0])
-        and names_alone(written, target, class)
-        and names_alone(target, written, class) {
-      return class
-    }
-  }
-
-  none
+  departed = unmatched_classes(target, written)
+  unmatched_classes(written, target).keys().first_where(class => departed.has(class))
 }
 
 fn output(sounds: [Text], target: [Text]?) -> Output {
