@@ -45,6 +45,11 @@ test "a rewrite can block a change in one place and enable it in another" {
     == ["A blocked B: ape > ap", "A enabled B: ape > ap"]
 }
 
+test "a change that's blocked in one place is still marked as overlapped in another" {
+  expect marked("tat", ["t > d / # _", "t > 0 / _ #", `{t d} > s`])
+    == ["A overlapped C: tat > dat", "B blocked C: dat > da"]
+}
+
 test "the mark names the change that mattered, wherever the site has moved" {
   expect marked("staba", ["0 > e / # _", "V > 0 / _ #", "t > d", "b > p / _ #"])
     == ["B enabled D: estaba > estab"]

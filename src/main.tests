@@ -170,6 +170,31 @@ test "a loan's first row names its borrower, though dialects split off that cent
   })
 }
 
+test "an overlap is printed beside the same change's loss" with scenarios {
+  events = """
+    word tat father
+    century 1
+    change Talu A: t > d / # _
+    change Talu B: t > 0 / _ #
+    change Talu C: \{t d} > s
+    """
+  stdout = """
+    The two histories separate in century 1, at tat 'father' in Talu.
+    Lineages that diverge: 1 of 1.
+
+    tat 'father' in Talu
+      century  dialect  sequential    simultaneous
+      start    Talu     tat           tat
+      1        Talu     sa (A, B, C)  da (A, B)     <- separate
+        * A overlapped C: tat > dat
+        * B blocked C: dat > da
+
+    """
+  with_tool(() => {
+    expect run_command("", input: few_sounds + events) == CommandResult { stdout }
+  })
+}
+
 fn too_long(gloss: Str, century: Int, mode: Mode) -> CommandResult {
   stderr = "soundstep: in century {century} of {mode.name} mode, '{gloss}' in Talu has more than "
     + "1,000 sounds, which is too many to compare\n"
