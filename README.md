@@ -110,8 +110,10 @@ take the syllable breaks as Python gives them, and don't say that a run finishes
   rules on loans and splits are also tested from the file to the final words, in both modes.
 - The marks. On generated changes, and in the reports of random histories, each mark has to be true:
   its cause made that rewrite, and the other change then lost a place, or gained or kept one and
-  applied there. Every loss has to be marked, and every separation has to have a mark. An enabling
-  or an overlap has to be marked only if that change lost no place in that century.
+  applied there. Every separation has to have a mark. Every loss, enabling and overlap has to be
+  marked, whatever else happened to that change. Where a change has several places in one rewritten
+  stretch, the tests leave open which became which, but each of its rewrites has to have one
+  possible past that's marked in full.
 - All of the Python, and that it's given the history's vowels and onsets.
 
 **Checked on every call:** the syllable breaks that Python returns are in order and inside the word,

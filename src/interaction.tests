@@ -82,16 +82,21 @@ test "changes that don't meet have no marks" {
 fn Mark.is_about(self, change: Change) -> Bool { (@affected else @cause) == change.name }
 
 fn expect_true_marks(changes: [Change], start: Form, found: [Mark]) {
-  true_marks = mark_model.true_marks(changes, start)
+  model = mark_model.replay(changes, start)
+  true_marks = model.true_marks()
   expect found.filter(mark => not true_marks.has(mark)) == []
 
-  // Every loss is marked. So is all the rest if the change lost nothing, since then there's no
-  // doubt about which of two sites in one place it went on to use.
+  // Whatever else happened to a change, it has each mark that isn't in doubt.
+  owed = model.owed_marks()
+  expect owed.filter(mark => not found.has(mark)) == []
+  expect model.explains_every_step(found)
+
+  // No loss is in doubt, and nor is anything else if the change lost nothing.
   for change in changes {
     about = true_marks.filter(mark => mark.is_about(change))
     losses = about.filter(mark => mark.effect == :blocked)
-    owed = if losses.is_empty() { about } else { losses }
-    expect owed.filter(mark => not found.has(mark)) == []
+    certain = if losses.is_empty() { about } else { losses }
+    expect certain.filter(mark => not owed.has(mark)) == []
   }
 }
 

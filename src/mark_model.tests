@@ -1,5 +1,6 @@
-// Says which marks would be true of a sequential run. It shares nothing with interaction.stet: for
-// each rewrite, it compares the places where a change could apply just before and just after.
+// Says which marks would be true of a sequential run, and which it has to have. It shares nothing
+// with interaction.stet: for each rewrite, it compares the places where a change could apply just
+// before and just after. Where a place has several sites, it leaves open which became which.
 import ./change { Change, Site }
 import ./interaction { Effect, Mark }
 import ./samples
@@ -13,9 +14,9 @@ type Place = left(Int) | within | right(Int)
 data Chance { site: Site, place: Place }
 
 // `forms` has the word before each step, and then the word after the last.
-type Replay { changes: List<Change>, steps: List<Step>, forms: List<Form> }
+pub type Replay { changes: List<Change>, steps: List<Step>, forms: List<Form> }
 
-fn replay(changes: [Change], start: Form) -> Replay {
+pub fn replay(changes: [Change], start: Form) -> Replay {
   divider = samples.phonology().divider()
   steps = sequential.run(divider, changes, start).steps
   var forms: List<Form> = [start]
@@ -90,25 +91,99 @@ fn Replay.had_effect(self, at: Size, effect: Effect, change: Size) -> Bool {
   }
 }
 
-// Returns them in the order of the run.
-pub fn true_marks(changes: [Change], start: Form) -> List<Mark> {
-  run = replay(changes, start)
+// Like is_used, but it has to hold whichever site became which.
+fn Replay.is_surely_used(self, at: Size, change: Size, site: Site) -> Bool {
+  step = @steps.get(at) else return false
+  if step.change > change { return false }
+  if step.change == change and step.site == site { return true }
+
+  waiting = @chances_before(at, change)
+  own = waiting.first_where(chance => chance.site == site) else return false
+  heirs = @chances_after(at, change).filter(next => next.place == own.place)
+  heirs.size >= count_at(waiting, own.place)
+    and heirs.all(next => @is_surely_used(at + 1, change, next.site))
+}
+
+// How many of the sites that step `at` leaves in one place are sure to be used.
+fn Replay.count_used(self, at: Size, change: Size, place: Place) -> Int {
+  @chances_after(at, change)
+    .count(next => next.place == place and @is_surely_used(at + 1, change, next.site))
+}
+
+fn Replay.surely_had_effect(self, at: Size, effect: Effect, change: Size) -> Bool {
+  before = @chances_before(at, change)
+  after = @chances_after(at, change)
+  match effect {
+    :blocked => @had_effect(at, :blocked, change)
+    :enabled => after.any(made => {
+      had = count_at(before, made.place)
+      count_at(after, made.place) > had and @count_used(at, change, made.place) > had
+    })
+    :overlapped => {
+      // It kept too many sites there for each to have been untouched, or else unused.
+      (had, has) = (count_at(before, :within), count_at(after, :within))
+      untouched = had - before.count(wanted => wanted.site.overlaps(@steps[at].site))
+      min(had, has) > untouched + (has - @count_used(at, change, :within))
+    }
+  }
+}
+
+fn Replay.mark(self, at: Size, effect: Effect, change: Size) -> Mark {
+  cause = @steps[at].change
   phonology = samples.phonology()
+  Mark {
+    cause: @changes[cause].name,
+    effect,
+    affected: if change == cause { none } else { @changes[change].name },
+    before: phonology.spell(@forms[at]),
+    after: phonology.spell(@forms[at + 1]),
+  }
+}
+
+// Returns them in the order of the run.
+fn Replay.marks_where(self, holds: fn(Size, Effect, Size) -> Bool) -> List<Mark> {
   var marks = List<Mark>()
-  for at, step in run.steps {
-    for change in step.change..changes.size {
+  for at, step in @steps {
+    for change in step.change..@changes.size {
       for effect in Effect.all {
-        if not run.had_effect(at, effect, change) { continue }
-        marks.push(Mark {
-          cause: changes[step.change].name,
-          effect,
-          affected: if change == step.change { none } else { changes[change].name },
-          before: phonology.spell(run.forms[at]),
-          after: phonology.spell(run.forms[at + 1]),
-        })
+        if holds(at, effect, change) { marks.push(@mark(at, effect, change)) }
       }
     }
   }
 
   marks
+}
+
+pub fn Replay.true_marks(self) -> List<Mark> {
+  @marks_where((at, effect, change) => @had_effect(at, effect, change))
+}
+
+// These are true whichever site became which.
+pub fn Replay.owed_marks(self) -> List<Mark> {
+  @marks_where((at, effect, change) => @surely_had_effect(at, effect, change))
+}
+
+// Whether this site, which the change has before step `at`, has some past that's marked in full.
+fn Replay.has_marked_past(self, at: Size, change: Size, site: Site, marks: [Mark]) -> Bool {
+  previous = Size.of(at - 1) else return true
+  after = @chances_after(previous, change)
+  own = after.first_where(chance => chance.site == site) else panic("the change has that site")
+  sources = @chances_before(previous, change).filter(source => source.place == own.place)
+  may_be_new = count_at(after, own.place) > sources.size
+  if may_be_new and marks.has(@mark(previous, :enabled, change)) { return true }
+
+  sources.any(source => {
+    is_touched = source.site.overlaps(@steps[previous].site)
+    (not is_touched or marks.has(@mark(previous, :overlapped, change)))
+      and @has_marked_past(previous, change, source.site, marks)
+  })
+}
+
+// If a rewrite's site has several possible pasts, no one mark is owed, but one past's marks are.
+pub fn Replay.explains_every_step(self, marks: [Mark]) -> Bool {
+  for at, step in @steps {
+    if not @has_marked_past(at, step.change, step.site, marks) { return false }
+  }
+
+  true
 }

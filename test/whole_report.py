@@ -124,21 +124,45 @@ def is_used(steps, change, start):
     return any(place == before.get(start) and is_used(steps[1:], change, at) for at, place in after.items())
 
 
+def is_surely_used(steps, change, start):
+    """Where a place has several sites, this has to hold whichever of them became which."""
+    if not any(step.change is change for step in steps):
+        return False
+    if steps[0].change is change and steps[0].site.start == start:
+        return True
+    before, after = around(steps[0], change)
+    heirs = [at for at, place in after.items() if place == before[start]]
+    none_lost = len(heirs) >= list(before.values()).count(before[start])
+    return none_lost and all(is_surely_used(steps[1:], change, at) for at in heirs)
+
+
+def overlaps(site, start, end):
+    return site.start == site.end == start == end or (start < site.end and site.start < end)
+
+
 def true_marks(phonology, changes, steps):
+    """Yields each with whether it's owed, which it is if it's true whichever site became which."""
     for n, step in enumerate(steps):
         rewrite = f"{spell(phonology, step.before)} > {spell(phonology, step.after)}"
+        later = steps[n + 1 :]
         for change in changes[changes.index(step.change) :]:
             before, after = around(step, change)
             had, has = collections.Counter(before.values()), collections.Counter(after.values())
-            used = {place for at, place in after.items() if is_used(steps[n + 1 :], change, at)}
+            used = {place for at, place in after.items() if is_used(later, change, at)}
+            sure = collections.Counter(place for at, place in after.items() if is_surely_used(later, change, at))
+            untouched = had["within"] - sum(overlaps(step.site, at, at + len(change.target)) for at in before)
             effects = {
-                "blocked": had - has,
-                "enabled": used & set(has - had),
-                "overlapped": "within" in had and "within" in used,
+                "blocked": (had - has, True),
+                "enabled": (used & set(has - had), sure - had),
+                "overlapped": (
+                    "within" in had and "within" in used,
+                    (had & has)["within"] > untouched + (has - sure)["within"],
+                ),
             }
             affected = "itself" if change is step.change else change.name
-            for effect in filter(effects.get, effects):
-                yield f"{step.change.name} {effect} {affected}: {rewrite}"
+            for effect, (is_true, is_owed) in effects.items():
+                if is_true:
+                    yield f"{step.change.name} {effect} {affected}: {rewrite}", is_owed
 
 
 class Lineage:
@@ -211,9 +235,9 @@ def check(history):
 
     report = run_program(history)
     for (cells, marks), (expected, true) in zip(printed_lines(report), expected_lines(lineages), strict=True):
-        true = set(true)
+        true = dict(true)
         assert cells == expected, (cells, expected, history)
-        assert {mark for mark in true if " blocked " in mark} <= set(marks) <= true, (marks, true, history)
+        assert set(filter(true.get, true)) <= set(marks) <= set(true), (marks, true, history)
         assert marks or cells[-1] != "<- separate", (cells, history)
     return report
 
