@@ -80,14 +80,19 @@ The proofs begin with a history that has been read, and stop at the lineages or 
 take the syllable breaks as Python gives them, and don't say that a run finishes without a panic.
 
 **Proved**, for every such history:
-- **Words and loans.** An added word has the sounds and gloss that were given, and the current
-  century. Its dialect's other words stay as they were. Its list of changes starts empty, and never
-  has one from a century before its arrival. A new change joins the list of every word of its dialect.
+- **Words and loans.** An added word has the sounds and gloss that were given, the current century
+  and its dialect's name, and it keeps them through every split. Its dialect's other words stay as
+  they were. Its list of changes starts empty, and never has one from a century before its arrival.
+  A new change joins the list of every word of its dialect.
 - **Splits.** A new dialect starts with its parent's words and changes. Adding a change or a word to
   one dialect leaves every other dialect exactly as it was.
-- **Lineages.** Every word of every dialect has exactly one. It starts with the word's sounds, and
-  goes through that word's list of changes and no others, a whole century at a time and in order.
-  Each mode goes on from its own last form, by its rules below.
+- **Lineages.** Unless the comparison is refused, every word of every dialect has exactly one. It
+  starts with the word's sounds, and goes through that word's list of changes and no others, a whole
+  century at a time and in order. Each mode goes on from its own last form, by its rules below.
+- **The limit on length.** Every lineage is within it after each change's turn and each century's
+  changes. A comparison is refused only for a word that passes it in that century and mode, and was
+  within it in the earlier ones. In sequential mode, that's at the end of a turn, or partway through
+  the turn of a change that doesn't shorten the word.
 - **`--words`** takes every word through its own changes in the same way, and never runs the other mode.
 - **Matching.** A change applies just where the word has its target, with its environment on either
   side, unless the sounds would stay as they are. It writes its result's sounds, or their partners.
@@ -108,6 +113,10 @@ take the syllable breaks as Python gives them, and don't say that a run finishes
 - Reading a history and its changes, and printing, with the spellings and the names of dialects and
   changes. test/whole_report.py compares every printed line with a model's, on random histories. The
   rules on loans and splits are also tested from the file to the final words, in both modes.
+- That a class that changes place is refused, on every arrangement of a few classes and sets, up to
+  three a side. That a loan's first row prints the name that was kept with it.
+- That the limit is 1,000, what the refusal prints, and that it's prompt. test/long_words.py tries
+  random histories on both sides of the limit.
 - The marks. On generated changes, and in the reports of random histories, each mark has to be true:
   its cause made that rewrite, and the other change then lost a place, or gained or kept one and
   applied there. Every separation has to have a mark. Every loss, enabling and overlap has to be
