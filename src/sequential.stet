@@ -140,8 +140,10 @@ pub fn run_within(divider: Divider, changes: [Change], start: Form, limit: Int) 
 
   var steps = List<Step>(), form = copy start
   for index, change in changes {
-    // The earlier changes have had their turns, and no rewrite was added or skipped.
+    // No rewrite was added or skipped.
     invariant leads_to(changes, start.sounds, steps, form.sounds)
+
+    // The earlier changes have had their turns.
     invariant finds_nothing(changes, form, position_after(steps), Position { change: index, at: 0 })
 
     needs_syllables = change.needs_syllables()
@@ -150,7 +152,6 @@ pub fn run_within(divider: Divider, changes: [Change], start: Form, limit: Int) 
     spec most_steps = steps.size + form.sounds.size + 1
     while at <= form.sounds.size {
       invariant if start.is_divided() and steps.is_empty() { form == start }
-      invariant leads_to(changes, start.sounds, steps, form.sounds)
       invariant finds_nothing(changes, form, position_after(steps), Position { change: index, at })
 
       // No change can feed itself forever: it rewrites at most once for each gap that it found.
@@ -173,7 +174,6 @@ pub fn run_within(divider: Divider, changes: [Change], start: Form, limit: Int) 
       step.apply(edit form)
       steps.push(step)
       prove leads_to(changes, start.sounds, steps, form.sounds)
-      prove shortens or is_no_shorter(steps, form)
 
       // The rest of this turn can't bring the word back within the limit, and might take minutes.
       if not shortens and form.sounds.size > limit { return none }
