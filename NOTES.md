@@ -4,6 +4,9 @@
 - **Is a word that's written with more than 1,000 sounds refused?** The limit is given for the end of
   a turn, or of a century's changes. So such a word is refused if the first change that reaches it
   leaves it too long, even by not applying. It's compared if no change reaches it.
+- **Should a change that only applies to a doubled sound's copy be enabled, or overlapped?** With
+  `a > a a`, `a > t / _ a` and `a > e` on `a`, the first is marked as enabling the third, and the
+  second as blocking it. One could also say that the first overlapped it.
 
 ## Rules that must always hold
 1. In sequential mode, every word comes out exactly as the old module makes it, for every history
@@ -49,7 +52,8 @@
 - Lineages are listed by the century in which they separate, then by dialect and by word, in the order
   that those were added. A century in which nothing happened to the word has no row.
 - If a change wanted any of what a rewrite replaced, and applies to any of what it wrote, it was
-  overlapped, and neither blocked nor enabled. So `t r > r t` overlaps `t > d`.
+  overlapped, and neither blocked nor enabled. So `t r > r t` overlaps `t > d`. That goes place for
+  place: if the rewrite leaves it more places there, or fewer, the rest are enabled or blocked.
 - If several words get too long, the message names the first by dialect and then by word, with its
   dialect. It gives the mode in which that word got too long first, and sequential in a tie.
 - Only the first mistake in a history is reported. A control character in a line is a mistake, and so
