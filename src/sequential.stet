@@ -152,6 +152,9 @@ pub fn run_within(divider: Divider, changes: [Change], start: Form, limit: Int) 
     spec most_steps = steps.size + form.sounds.size + 1
     while at <= form.sounds.size {
       invariant if start.is_divided() and steps.is_empty() { form == start }
+
+      // No rewrite was added or skipped in this turn either. The proof is slow without this.
+      invariant leads_to(changes, start.sounds, steps, form.sounds)
       invariant finds_nothing(changes, form, position_after(steps), Position { change: index, at })
 
       // No change can feed itself forever: it rewrites at most once for each gap that it found.
