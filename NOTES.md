@@ -1,12 +1,7 @@
 # Notes
 
 ## Open questions
-- **Is a word that's written with more than 1,000 sounds refused?** The limit is given for the end of
-  a turn, or of a century's changes. So such a word is refused if the first change that reaches it
-  leaves it too long, even by not applying. It's compared if no change reaches it.
-- **Should a change that only applies to a doubled sound's copy be enabled, or overlapped?** With
-  `a > a a`, `a > t / _ a` and `a > e` on `a`, the first is marked as enabling the third, and the
-  second as blocking it. One could also say that the first overlapped it.
+None.
 
 ## Rules that must always hold
 1. In sequential mode, every word comes out exactly as the old module makes it, for every history
@@ -19,7 +14,13 @@
    that separates is left out.
 6. Wherever a word separates, I'm told which change enabled, blocked or overlapped which.
 7. A loan's first row names the dialect that borrowed it.
-8. A comparison is printed whole or refused: no word is cut short or left out to fit the limit.
+8. A comparison or a trace is printed whole or refused: no word is cut short or left out to fit the
+   limit.
+9. A trace agrees with the other outputs: every century ends in the comparison's forms, and each
+   column ends in the form that `--words` lists.
+10. Every reason in a trace is true, and none is left out.
+11. A trace shows no change from another branch, and never rewrites a loan by a change from before its
+    arrival.
 
 ## Other rules that a user would notice
 - The "two histories" are the two runs of one history file.
@@ -47,14 +48,23 @@
 - Sounds are compared as they're typed, so `ã` as one character isn't `a` with a combining tilde.
 - Each dialect's word is its own lineage, so one that separates before a split is shown once for each
   dialect. It's shown even if its two forms agree again later.
-- A lineage's later rows, and the report's first line, name the dialect that it was in at the end of
-  that century. Its title names the one that it ends in.
-- Lineages are listed by the century in which they separate, then by dialect and by word, in the order
-  that those were added. A century in which nothing happened to the word has no row.
+- In the comparison, a lineage's later rows and the first line name the dialect that it was in at the
+  end of that century. Its title names the one that it ends in.
+- The comparison lists lineages by the century in which they separate, then by dialect and by word, in
+  the order that those were added. A century in which nothing happened to the word has no row.
 - If a change wanted any of what a rewrite replaced, and applies to any of what it wrote, it was
   overlapped, and neither blocked nor enabled. So `t r > r t` overlaps `t > d`. That goes place for
   place: if the rewrite leaves it more places there, or fewer, the rest are enabled or blocked.
+- A change that only applies to a doubled sound's copy was enabled. With `a > a a`, `a > t / _ a` and
+  `a > e` on `a`, the first enables the third, and the second blocks it.
+- A word that's typed with more than 1,000 sounds is refused if the first change that reaches it
+  leaves it too long, even by not applying. It's compared or traced if no change reaches it.
+- A trace's simultaneous column may show more than 1,000 sounds partway through a century, since the
+  limit is for the century's end. Those partway forms count for reasons, like any other in the column.
 - If several words get too long, the message names the first by dialect and then by word, with its
   dialect. It gives the mode in which that word got too long first, and sequential in a tie.
+- `--trace` takes the gloss as it's printed, with one space between its words. A `--dialect` that the
+  history doesn't have matches no lineage.
+- Wrong options are reported before a mistake in the history, and that before a gloss with no match.
 - Only the first mistake in a history is reported. A control character in a line is a mistake, and so
   is a byte-order mark at the start of a line, apart from one that begins the file.
