@@ -9,6 +9,7 @@ pub type Output =
 
 pub data Change {
   name: Text,
+  dialect: Text,  // The one on its line. Any other that went through it inherited it.
   century: Int,
   target: List<List<Text>>,  // The sounds that each position accepts. An insertion has none.
   outputs: List<Output>,

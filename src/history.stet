@@ -183,6 +183,7 @@ pub fn History.add_word(edit self, dialect: Size, gloss: Str, sounds: [Text]) {
 
 pub fn History.add_change(edit self, dialect: Size, change: Change) {
   require dialect < @dialects.size and @century == change.century
+  require change.dialect == @dialects[dialect].name
   spec before = old @dialects[dialect]
 
   // A change in one dialect never alters another.

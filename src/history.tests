@@ -27,7 +27,7 @@ test "dialects share what came before their split, and nothing after it" {
   expect history.begin_century(2)
   history.split(0, "New")
   history.add_change(0, samples.change("a > e", 2))
-  history.add_change(1, samples.change("a > i", 2))
+  history.add_change(1, samples.change("a > i", 2, "New"))
   history.add_word(1, "salt", ["p", "i"])
   expect history.reaching(0, 0) == ["1: p > b", "2: a > e"]
   expect history.reaching(1, 0) == ["1: p > b", "2: a > i"]

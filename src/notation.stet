@@ -131,7 +131,7 @@ fn output(sounds: [Text], target: [Text]?) -> Output {
   :paired(pairs)
 }
 
-pub fn Notation.read_change(self, name: Str, century: Int, text: Str) -> Change {
+pub fn Notation.read_change(self, name: Str, dialect: Str, century: Int, text: Str) -> Change {
   (rewrite, environment) = text.cut('/')
   (left, some(right)) = rewrite.cut('>') else fail Mistake { message: "a change needs a >" }
   (before, some(after)) = (environment else "_").cut('_')
@@ -153,6 +153,7 @@ pub fn Notation.read_change(self, name: Str, century: Int, text: Str) -> Change 
 
   Change {
     name,
+    dialect,
     century,
     target: target.map(slot => slot.sounds),
     outputs,

@@ -27,7 +27,7 @@ test "a class can be named, and can stand inside braces" {
     classes: Map.of_pairs([("Lip", ["p", "b"])]),
   }
 
-  expect notation.read_change("", 1, `{Lip V} > s`).target == [["p", "b", "a", "e", "i"]]
+  expect notation.read_change("", "Old", 1, `{Lip V} > s`).target == [["p", "b", "a", "e", "i"]]
 }
 
 // All but the last two classes have two sounds, so that any of them can pair with any other.
@@ -53,7 +53,7 @@ fn rows_of(items: [Text]) -> List<List<Text>> {
 }
 
 fn Notation.read_rows(self, target: [Text], result: [Text]) -> Change {
-  @read_change("", 1, "{target.join(" ")} > {result.join(" ")}")
+  @read_change("", "Old", 1, "{target.join(" ")} > {result.join(" ")}")
 }
 
 fn has_no_repeat(row: [Text]) -> Bool { Set.of(row).size == row.size }

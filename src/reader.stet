@@ -127,7 +127,7 @@ fn record(edit history: History, names: Notation, keyword: Str, rest: [Str]) {
       (name, some(rule)) = text.cut(':') else fail misshapen(keyword)
       if name.is_blank() { fail misshapen(keyword) }
       century = history.century else panic("a century has begun")
-      change = names.read_change(name.trim(), century, rule)
+      change = names.read_change(name.trim(), dialect, century, rule)
       history.add_change(find_dialect(history, dialect), change)
     }
     ("borrow", [dialect, spelling, _, ..]) => {

@@ -84,3 +84,17 @@ test "a damaged history is read or refused" (position: u16, new_byte: u8?) {
   if new_byte is some(byte) { input[index] = byte } else { input.truncate(index) }
   _ = tasks.isolated(limits: tasks.Limits { cpu: :total(1s) }, () => refusal(input.utf8_lossy()))
 }
+
+test "a change keeps the dialect on its line, whichever inherits it that century" {
+  events = """
+    word pa water
+    century 1
+    change Old voicing: p > b
+    split Middle from Old
+    change Middle raising: a > e
+    split New from Middle
+    change New raising: e > i
+    """
+  dialect = read(samples.declarations + events).dialects[2]
+  expect dialect.changes_for(0).map(change => change.dialect) == ["Old", "Middle", "New"]
+}

@@ -13,8 +13,8 @@ pub fn phonology() -> Phonology {
 }
 
 // The change is named by its notation.
-pub fn change(text: Str, century: Int = 1) -> Change {
-  Notation { phonology: phonology() }.read_change(text, century, text)
+pub fn change(text: Str, century: Int = 1, dialect: Str = "Old") -> Change {
+  Notation { phonology: phonology() }.read_change(text, dialect, century, text)
 }
 
 pub fn form(spelling: Str) -> Form {
