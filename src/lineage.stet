@@ -212,17 +212,36 @@ fn trace_word(
   lineage
 }
 
-// Fails at the first word that gets more than `limit` sounds.
-pub fn trace_all(history: History, limit: Int) -> List<Lineage> {
-  // A history is refused only for a word that does get too long.
+// Which lineages to follow. A field that's none allows any, and `dialect` is the one that they end
+// in.
+pub data Selection { gloss: Text? = none, dialect: Text? = none }
+
+fn Selection.has(self, dialect: Dialect, word: Size) -> Bool {
+  require word < dialect.words.size
+  claim if @gloss is none and @dialect is none { result }
+
+  (@gloss is none or @gloss == dialect.words[word].gloss)
+    and (@dialect is none or @dialect == dialect.name)
+}
+
+// Fails at the first selected word that gets more than `limit` sounds.
+pub fn trace_all(
+  history: History,
+  limit: Int,
+  selection: Selection = Selection {},
+) -> List<Lineage> {
+  // A history is refused only for a selected word that does get too long.
   claim if fails TooLong(found) {
-    history.dialects.get(found.dialect) is some(dialect) and found.is_true_in(dialect, limit)
+    history.dialects.get(found.dialect) is some(dialect)
+      and found.is_true_in(dialect, limit)
+      and selection.has(dialect, found.word)
   }
 
-  // Otherwise every word of every dialect has a lineage.
+  // Otherwise every selected word of every dialect has a lineage, and no other does.
   claim fails or every index, dialect in history.dialects {
     every word in 0..dialect.words.size {
-      any lineage in result { lineage.dialect == index and lineage.word == word }
+      selection.has(dialect, word)
+        == any lineage in result { lineage.dialect == index and lineage.word == word }
     }
   }
 
@@ -252,6 +271,7 @@ pub fn trace_all(history: History, limit: Int) -> List<Lineage> {
     for word in 0..dialect.words.size {
       invariant every lineage in lineages { (lineage.dialect, lineage.word) < (index, word) }
 
+      if not selection.has(dialect, word) { continue }
       lineages.push(trace_word(divider, index, dialect, word, limit))
     }
   }

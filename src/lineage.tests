@@ -148,3 +148,29 @@ test "the first separation is in the first century that ends with a difference" 
   lineages = trace_all(reader.read(samples.history(events)), no_limit)
   expect divergences(lineages).first()?.century == expected
 }
+
+test "a selection takes just its gloss and dialect, and only those meet the limit" {
+  events = """
+    word ta salt
+    word tatata sea salt
+    century 1
+    split New from Old
+    borrow Old te salt
+    change New raising: a > e
+    """
+  history = reader.read(samples.declarations + events)
+  (selection, expected) = each(
+    (Selection { gloss: "salt" }, "[(0, 0), (0, 2), (1, 0)]"),
+    (Selection { gloss: "salt", dialect: "New" }, "[(1, 0)]"),
+    (Selection { gloss: "sea salt", dialect: "Old" }, "[(0, 1)]"),
+    (Selection { gloss: "sea" }, "[]"),
+    (Selection { gloss: "salt", dialect: "Lost" }, "[]"),
+  )
+  found = trace_all(history, 5, selection).map(lineage => (lineage.dialect, lineage.word))
+  expect "{found}" == expected
+  expect trace_all(history, 5, Selection { gloss: "sea salt" }) fails TooLong {
+    dialect: 1,
+    word: 1,
+    ..,
+  }
+}
