@@ -34,7 +34,7 @@ spec fn is_by(date: Int?, limit: Int?) -> Bool {
   date is not some(century) or (limit is some(last) and century <= last)
 }
 
-spec fn are_in_order(changes: [Change]) -> Bool {
+pub spec fn are_in_order(changes: [Change]) -> Bool {
   changes.sorted((one, other) => one.century < other.century)
 }
 
