@@ -194,3 +194,18 @@ pub fn Change.sites(self, form: Form) -> List<Site> {
 
   sites
 }
+
+pub spec fn Change.applies_in(self, form: Form) -> Bool {
+  any start in 0..form.sounds.size + 1 { @applies_at(form, start) }
+}
+
+// Whether this change, alone, would rewrite the form.
+pub fn Change.fits(self, form: Form) -> Bool {
+  claim result == @applies_in(form)
+
+  for start in 0..form.sounds.size + 1 {
+    if @site_at(form, start) is not none { return true }
+  }
+
+  false
+}

@@ -9,7 +9,7 @@ import ./syllables { Divider, Form }
 pub type Turn =
   | rewrote(Form)  // This is the word afterwards.
   | lost_to(Size)  // It fitted the form that it saw, but this change overlapped it and won.
-  | missed         // It didn't fit the form that it saw.
+  | missed(Size)   // It didn't fit the form that it saw, which is the word after this many turns.
 
 pub spec fn form_after(start: Form, turns: [Turn]) -> Form {
   turn = turns.last() else return start
@@ -28,27 +28,36 @@ pub fn latest(start: Form, turns: [Turn]) -> read Form {
   start
 }
 
-// Whether this is what the change makes of `seen` in sequential mode.
-spec fn Turn.is_run_of(self, change: [Change], seen: Form) -> Bool {
+// Whether each change that's said to have missed the word doesn't fit the form that it saw.
+pub spec fn are_misses_true(changes: [Change], start: Form, turns: [Turn]) -> Bool {
+  turns.size <= changes.size and every at, turn in turns {
+    if turn is :missed(above) {
+      above <= at and not changes[at].applies_in(form_after(start, turns[..above]))
+    }
+  }
+}
+
+// Whether this is what the change at that position makes of `seen` in sequential mode.
+spec fn Turn.is_run_of(self, change: [Change], at: Int, seen: Form) -> Bool {
   match self {
     :rewrote(form) => form.is_divided() and any steps: List<Step> {
       steps.size > 0 and sequential.is_run(change, seen, steps, form)
     }
     :lost_to(_) => false
-    :missed => sequential.is_run(change, seen, [], seen)
+    :missed(above) => above == at and sequential.is_run(change, seen, [], seen)
   }
 }
 
 pub spec fn are_in_turn(changes: [Change], start: Form, turns: [Turn]) -> Bool {
   turns.size == changes.size and every at, turn in turns {
-    turn.is_run_of(changes[at..at + 1], form_after(start, turns[..at]))
+    turn.is_run_of(changes[at..at + 1], at, form_after(start, turns[..at]))
   }
 }
 
 // Sequential mode's column.
 pub fn in_turn(divider: Divider, changes: [Change], start: Form) -> List<Turn> {
   proved require start.is_divided()
-  claim are_in_turn(changes, start, result)
+  claim are_in_turn(changes, start, result) and are_misses_true(changes, start, result)
 
   var turns = List<Turn>(), form = copy start
   for at in 0..changes.size {
@@ -57,7 +66,7 @@ pub fn in_turn(divider: Divider, changes: [Change], start: Form) -> List<Turn> {
 
     run = sequential.run(divider, changes[at..at + 1], form)
     form = run.form
-    turns.push(if run.steps.is_empty() { :missed } else { :rewrote(form) })
+    turns.push(if run.steps.is_empty() { :missed(at) } else { :rewrote(form) })
   }
 
   turns
@@ -90,7 +99,7 @@ spec fn Century.has_turn(self, at: Int, turn: Turn) -> Bool {
       and every choice in @choices {
         if is_in_way(choice, change, @seen) { winner <= @first + choice.change }
       }
-    :missed => every start in 0..@seen.sounds.size + 1 { not change.applies_at(@seen, start) }
+    :missed(above) => above == @first and not change.applies_in(@seen)
   }
 }
 
@@ -106,7 +115,7 @@ fn Century.turn(self, divider: Divider, at: Size) -> Turn {
 
   sites = @changes[at].sites(@seen)
   rivals = @choices.filter(choice => sites.any(site => choice.site.overlaps(site)))
-  winner = rivals.min_by(choice => choice.change) else return :missed
+  winner = rivals.min_by(choice => choice.change) else return :missed(@first)
   :lost_to(@first + winner.change)
 }
 
@@ -156,7 +165,7 @@ pub spec fn are_at_once(changes: [Change], start: Form, turns: [Turn]) -> Bool {
 // Simultaneous mode's column.
 pub fn at_once(divider: Divider, changes: [Change], start: Form) -> List<Turn> {
   proved require history.are_in_order(changes)
-  claim are_at_once(changes, start, result)
+  claim are_at_once(changes, start, result) and are_misses_true(changes, start, result)
 
   var turns = List<Turn>()
   while turns.size < changes.size {

@@ -1,27 +1,17 @@
 import ./lineage { Mode }
 import ./samples
 
-// The changes are in one century, until a blank begins the next.
-fn dated(rules: [Str]) -> List<Change> {
-  var changes = List<Change>(), century = 1
-  for rule in rules {
-    if rule.is_empty() { century += 1 } else { changes.push(samples.change(rule, century)) }
-  }
-
-  changes
-}
-
 fn shown(mode: Mode, word: Str, rules: [Str]) -> List<Text> {
   phonology = samples.phonology()
   turns = match mode {
-    :sequential => in_turn(phonology.divider(), dated(rules), samples.form(word))
-    :simultaneous => at_once(phonology.divider(), dated(rules), samples.form(word))
+    :sequential => in_turn(phonology.divider(), samples.dated(rules), samples.form(word))
+    :simultaneous => at_once(phonology.divider(), samples.dated(rules), samples.form(word))
   }
 
   turns.map(turn => match turn {
     :rewrote(form) => phonology.spell(form)
     :lost_to(winner) => "lost to {winner}"
-    :missed => "-"
+    :missed(_) => "-"
   })
 }
 

@@ -17,6 +17,16 @@ pub fn change(text: Str, century: Int = 1, dialect: Str = "Old") -> Change {
   Notation { phonology: phonology() }.read_change(text, dialect, century, text)
 }
 
+// The changes are in one century, until a blank begins the next.
+pub fn dated(rules: [Str]) -> List<Change> {
+  var changes = List<Change>(), century = 1
+  for rule in rules {
+    if rule.is_empty() { century += 1 } else { changes.push(change(rule, century)) }
+  }
+
+  changes
+}
+
 pub fn form(spelling: Str) -> Form {
   sounds = phonology().read(spelling) else panic("the test's word can be read")
   phonology().divider().divide(sounds)
