@@ -1,6 +1,6 @@
 // What the command prints.
 import unicode
-import ./history { History }
+import ./history { History, Word }
 import ./interaction { Mark }
 import ./lineage { Lineage, Outcome, TooLong }
 import ./phonology { Phonology }
@@ -38,46 +38,57 @@ table turning_point(differed: Bool, differs: Bool) -> Str? {
   _     | _     => none
 }
 
-// A table with a row for each century. A century's marks go under its row.
+// A row of a lineage's table, and the marks that go under it.
+data Line { cells: List<Text>, marks: List<Mark> = [] }
+
+fn titled_table(history: History, lineage: Lineage, lines: [Line]) -> Text {
+  var text = "{title(history, lineage)} in {history.dialects[lineage.dialect].name}\n"
+  grid = unicode.format_table(lines.map(line => copy line.cells), [])
+  for at, row in grid.lines() {
+    text.add("  {row}\n")
+    for mark in lines[at].marks { text.add("    * {describe_mark(mark)}\n") }
+  }
+
+  text
+}
+
+fn arrival(word: Word) -> Text {
+  if word.borrowed_in is some(century) { "{century} (loan)" } else { "start" }
+}
+
+// `stage` is a position in the lineage's stages.
+fn marks_of(history: History, divider: Divider, lineage: Lineage, stage: Size) -> List<Mark> {
+  changes =
+    history.dialects[lineage.dialect].changes_in(lineage.word, lineage.stages[stage].century)
+  form = if stage == 0 { lineage.start } else { lineage.stages[stage - 1].sequential.form }
+  interaction.marks(history.phonology, divider, changes, form)
+}
+
+// A table with a row for each century.
 fn describe_lineage(history: History, divider: Divider, lineage: Lineage) -> Text {
   phonology = history.phonology
   dialect = history.dialects[lineage.dialect]
   word = dialect.words[lineage.word]
-  arrival = if word.borrowed_in is some(century) { "{century} (loan)" } else { "start" }
   start = phonology.spell(lineage.start)
 
-  var rows: List<List<Text>> = [
-    ["century", "dialect", "sequential", "simultaneous"],
-    [arrival, word.first_dialect, start, start],
+  var lines: List<Line> = [
+    Line { cells: ["century", "dialect", "sequential", "simultaneous"] },
+    Line { cells: [arrival(word), word.first_dialect, start, start] },
   ]
   var differed = false
-  for stage in lineage.stages {
-    var row: List<Text> = [
+  for at, stage in lineage.stages {
+    var cells: List<Text> = [
       "{stage.century}",
       dialect.name_in(stage.century),
       describe_outcome(phonology, stage.sequential),
       describe_outcome(phonology, stage.simultaneous),
     ]
-    if turning_point(differed, stage.differs()) is some(note) { row.push(note) }
-    rows.push(row)
+    if turning_point(differed, stage.differs()) is some(note) { cells.push(note) }
+    lines.push(Line { cells, marks: marks_of(history, divider, lineage, at) })
     differed = stage.differs()
   }
 
-  rows_before_stages = rows.size - lineage.stages.size
-  var text = "{title(history, lineage)} in {dialect.name}\n"
-  grid = unicode.format_table(rows, [])
-  for at, line in grid.lines() {
-    text.add("  {line}\n")
-    if at < rows_before_stages { continue }
-    index = at - rows_before_stages
-    changes = dialect.changes_in(lineage.word, lineage.stages[index].century)
-    form = if index == 0 { lineage.start } else { lineage.stages[index - 1].sequential.form }
-    for mark in interaction.marks(phonology, divider, changes, form) {
-      text.add("    * {describe_mark(mark)}\n")
-    }
-  }
-
-  text
+  titled_table(history, lineage, lines)
 }
 
 // Says where the two histories first separate, and then shows each lineage that diverges.
