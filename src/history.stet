@@ -62,6 +62,8 @@ pub fn Dialect.changes_for(self, word: Size) -> [Change] {
     every change in result { arrival <= change.century }
   }
 
+  claim are_in_order(result)
+
   @changes[@words[word].first_change..]
 }
 

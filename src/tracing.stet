@@ -1,0 +1,71 @@
+// Follows one word change by change, in both modes. A change is known here by its position in the
+// word's list of changes.
+import ./change { Change }
+import ./column { Turn }
+import ./history { Dialect }
+import ./reason { Reason }
+import ./syllables { Divider, Form }
+
+// Both lists have an item for each change.
+pub data Column { turns: List<Turn>, reasons: List<List<Reason>> }
+
+spec fn Column.is_explained(self, changes: [Change], start: Form) -> Bool {
+  @turns.size == changes.size and @reasons.size == changes.size and every at, turn in @turns {
+    reason.explain(@reasons[at], changes[at], turn, start, @turns)
+  }
+}
+
+fn explained(changes: [Change], start: Form, take turns: List<Turn>) -> Column {
+  proved require turns.size == changes.size and column.are_misses_true(changes, start, turns)
+  claim result.turns == old turns and result.is_explained(changes, start)
+
+  reasons = List.filled_by(turns.size, at => reason.find(changes, start, turns, at))
+  Column { turns, reasons }
+}
+
+// Whether the change neither rewrote the word nor has a reason.
+fn Column.is_bare(self, change: Size) -> Bool {
+  @turns[change] is not :rewrote(_) and @reasons[change].is_empty()
+}
+
+pub data Trace { start: Form, sequential: Column, simultaneous: Column }
+
+pub fn follow(divider: Divider, dialect: Dialect, word: Size) -> Trace {
+  require word < dialect.words.size
+  spec own = dialect.changes_for(word)
+
+  // It has the word's own changes and no others, so the rules on loans and splits hold of it.
+  claim result.start.sounds == dialect.words[word].sounds and result.start.is_divided()
+  claim column.are_in_turn(own, result.start, result.sequential.turns)
+  claim column.are_at_once(own, result.start, result.simultaneous.turns)
+
+  // Every reason is true, and none is left out.
+  claim result.sequential.is_explained(own, result.start)
+  claim result.simultaneous.is_explained(own, result.start)
+
+  changes = dialect.changes_for(word)
+  start = divider.divide(dialect.words[word].sounds)
+  sequential = explained(changes, start, column.in_turn(divider, changes, start))
+  simultaneous = explained(changes, start, column.at_once(divider, changes, start))
+  Trace { start, sequential, simultaneous }
+}
+
+// Returns the changes that get a row.
+pub fn Trace.rows(self) -> List<Size> {
+  claim result.strictly_sorted((above, below) => above < below)
+  claim every change in result { change < @sequential.turns.size }
+  claim every change in 0..@sequential.turns.size {
+    result.has(change)
+      == (@sequential.turns[change] is :rewrote(_)
+        or @sequential.reasons[change].size > 0
+        or @simultaneous.turns[change] is :rewrote(_)
+        or @simultaneous.reasons[change].size > 0)
+  }
+
+  var rows = List<Size>()
+  for change in 0..@sequential.turns.size {
+    if not (@sequential.is_bare(change) and @simultaneous.is_bare(change)) { rows.push(change) }
+  }
+
+  rows
+}
