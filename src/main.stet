@@ -1,9 +1,9 @@
-// soundstep [HISTORY] [--words MODE]
+// soundstep [HISTORY] [--words MODE | --trace GLOSS [--dialect NAME]]
 import cli
 import io
 import system
 import ./history { History }
-import ./lineage { Mode }
+import ./lineage { Lineage, Mode, Selection }
 import ./reader
 import ./report
 import ./sequential
@@ -16,23 +16,33 @@ const max_compared_sounds = 1000  // This is for one word. --words has no limit.
 data Options {
   history: cli.File?,  // the history file, or else standard input
   words: Mode?,        // list the final vocabulary in one mode, and don't compare
+  gloss: Text?,        // trace the words with this gloss change by change, and don't compare
+  dialect: Text?,      // trace only those that end in this dialect
+}
+  where words is none or gloss is none, "--trace can't be used with --words",
+    dialect is none or gloss is not none, "--dialect needs --trace"
+
+Options is cli.Cli {
+  history as "HISTORY", words as "--words", gloss as "--trace GLOSS", dialect as "--dialect NAME"
 }
 
-Options is cli.Cli { history as "HISTORY", words as "--words" }
-
-type Failure = bad_history(Text) | read_failed(Text) | write_failed(Text)
+type Failure = bad_history(Text) | no_match(Text) | read_failed(Text) | write_failed(Text)
 
 fn read_input(file: cli.File?) -> List<u8> {
   input = if file is some(named) { io.reader(named.path()) } else { io.stdin() }
   input.read_all()
 }
 
-fn compare(history: History) -> Text {
-  lineages = lineage.trace_all(history, max_compared_sounds) catch e {
+fn lineages_within_limit(history: History, selection: Selection) -> List<Lineage> {
+  lineage.trace_all(history, max_compared_sounds, selection) catch e {
     fail Failure.bad_history(report.too_long(history, e, max_compared_sounds))
   }
+}
 
-  report.comparison(history, lineages)
+fn trace_gloss(history: History, gloss: Str, dialect: Text?) -> Text {
+  lineages = lineages_within_limit(history, Selection { gloss, dialect })
+  if lineages.is_empty() { fail Failure.no_match(report.no_match(gloss, dialect)) }
+  report.traces(history, lineages)
 }
 
 fn run(options: Options) {
@@ -43,9 +53,12 @@ fn run(options: Options) {
   bytes = read_input(options.history) catch e { fail Failure.read_failed("{e}") }
   text = bytes.utf8() else fail Failure.read_failed("the history isn't UTF-8 text")
   history = reader.read(text) catch e { fail Failure.bad_history("line {e.line}: {e.message}") }
-  output = match options.words {
-    some(mode) => report.vocabulary(history, vocabulary.final_forms(history, mode))
-    none => compare(history)
+  output = if options.words is some(mode) {
+    report.vocabulary(history, vocabulary.final_forms(history, mode))
+  } else if options.gloss is some(gloss) {
+    trace_gloss(history, gloss, options.dialect)
+  } else {
+    report.comparison(history, lineages_within_limit(history, Selection {}))
   }
 
   io.with_stdout(add => add(output)) catch e {
@@ -62,7 +75,7 @@ fn main() -> u8 {
   run(options) catch failure {
     return match failure {
       :bad_history(message) => report_error(1, message)
-      :read_failed(message) => report_error(2, message)
+      :no_match(message) | :read_failed(message) => report_error(2, message)
       :write_failed(message) => report_error(3, message)
     }
   }

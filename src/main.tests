@@ -231,3 +231,114 @@ test "1,000 sounds can be compared, and one more can only be listed" with scenar
       == CommandResult { stdout: "Talu  {"t".repeat(1000)}e  hush\n" }
   })
 }
+
+test "a gloss is traced in each dialect that has it, with its own branch's changes" with scenarios {
+  events = """
+    word ade salt
+    word sa sun
+    century 1
+    change Talu hardening: d > t
+    split Coast from Talu
+    change Coast raising: a > e
+    century 2
+    change Talu assibilation: d > s
+    """
+  talu_table = """
+    a.de 'salt' in Talu
+      century  dialect  change        sequential               simultaneous
+      start    Talu                   a.de                     a.de
+      1        Talu     hardening     a.te                     a.te
+      2        Talu     assibilation  - (too late: hardening)  - (too late: hardening)
+
+    """
+  coast_table = """
+    a.de 'salt' in Coast
+      century  dialect  change     sequential  simultaneous
+      start    Talu                a.de        a.de
+      1        Talu     hardening  a.te        a.te
+      1        Coast    raising    e.te        e.te
+
+    """
+  with_tool(() => {
+    expect run_command("--trace salt", input: few_sounds + events)
+      == CommandResult { stdout: "{talu_table}\n{coast_table}" }
+    expect run_command("--trace salt --dialect Coast", input: few_sounds + events)
+      == CommandResult { stdout: coast_table }
+  })
+}
+
+const trace_top = """
+  vowels a e i o u
+  consonants p t k b d g s h l m
+  class Stop = p t k
+  class Voiced = b d g
+  language Talu
+
+  """
+
+const humming = trace_top + """
+  word ade sea salt
+  word ma hum
+  word ke salt
+  century 1
+  change Talu apocope: e > 0 / _ #
+  change Talu devoicing: d > t / _ #
+  change Talu hardening: d > t
+  change Talu assibilation: t > s
+  century 2
+  borrow Talu sal sea salt
+  change Talu tenfold: m > m m m m m m m m m m
+  century 3
+  change Talu tenfold: m > m m m m m m m m m m
+  century 4
+  change Talu tenfold: m > m m m m m m m m m m
+  """
+
+test "a traced word that gets too long is refused as in the comparison" with scenarios {
+  with_tool(() => {
+    expect run_command("--trace hum", input: humming) == too_long("hum", 4, :sequential)
+  })
+}
+
+const sugar = trace_top + """
+  word lu sun
+  century 1
+  change Talu lenition: Stop > Voiced / V _ V
+  change Talu m-loss: m > 0 / _ #
+  century 2
+  split Hill from Talu
+  change Talu rounding: a > o
+  change Hill apocope: e > 0 / _ #
+  borrow Hill sukate sugar
+  change Hill syncope: a > 0 / V C _ C V
+  split Peak from Hill
+  change Peak spirantization: Stop > h / V _ V
+  change Hill raising: e > i
+  """
+
+test "a trace that matches no lineage exits with 2, and gives the gloss" with scenarios {
+  (options, message) = each(
+    ("--trace sugar --dialect Talu", "no word in Talu has the gloss 'sugar'"),
+    ("--trace sugar --dialect Isle", "no word in Isle has the gloss 'sugar'"),
+    ("--trace Sugar", "no word has the gloss 'Sugar'"),
+    ("--trace=-ness", "no word has the gloss '-ness'"),
+  )
+  with_tool(() => {
+    expect run_command(options, input: sugar)
+      == CommandResult { exit_code: 2, stderr: "soundstep: {message}\n" }
+  })
+}
+
+test "options that don't go together exit with 2, and a mistake in the history with 1"
+    with scenarios {
+  (options, exit_code, message) = each(
+    ("--trace sun --words sequential", u8(2), "--trace can't be used with --words (see --help)"),
+    ("--dialect Old", u8(2), "--dialect needs --trace (see --help)"),
+    ("--dialect Old --words sequential", u8(2), "--dialect needs --trace (see --help)"),
+    ("--trace moon", u8(1), "line 2: no line begins with 'sing'"),
+  )
+  with_tool(() => {
+    expect run_command(options, input: "vowels a\nsing")
+      == CommandResult { exit_code, stderr: "soundstep: {message}\n" }
+  })
+}

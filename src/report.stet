@@ -1,10 +1,13 @@
 // What the command prints.
 import unicode
+import ./change { Change }
 import ./history { History, Word }
 import ./interaction { Mark }
 import ./lineage { Lineage, Outcome, TooLong }
 import ./phonology { Phonology }
+import ./reason { Reason }
 import ./syllables { Divider, Form }
+import ./tracing { Column }
 
 // Lists every word. `forms` has a list for each dialect.
 pub fn vocabulary(history: History, forms: [List<Form>]) -> Text {
@@ -109,7 +112,57 @@ pub fn comparison(history: History, lineages: [Lineage]) -> Text {
   text
 }
 
-// Says why there's no comparison.
+fn describe_reason(changes: [Change], reason: Reason) -> Text {
+  match reason {
+    :lost_to(winner) => "lost to {changes[winner].name}"
+    :too_late(cause) => "too late: {changes[cause].name}"
+    :too_early(cause) => "too early: {changes[cause].name}"
+  }
+}
+
+fn describe_cell(phonology: Phonology, changes: [Change], column: Column, at: Size) -> Text {
+  if column.turns[at] is :rewrote(form) { return phonology.spell(form) }
+  reasons = column.reasons[at].map(reason => describe_reason(changes, reason))
+  if reasons.is_empty() { "-" } else { "- ({reasons.join(", ")})" }
+}
+
+fn change_line(change: Change, take sequential: Text, take simultaneous: Text) -> Line {
+  Line { cells: ["{change.century}", change.dialect, change.name, sequential, simultaneous] }
+}
+
+// A table with a row for each change.
+fn describe_trace(history: History, divider: Divider, lineage: Lineage) -> Text {
+  phonology = history.phonology
+  dialect = history.dialects[lineage.dialect]
+  word = dialect.words[lineage.word]
+  changes = dialect.changes_for(lineage.word)
+  traced = tracing.follow(divider, dialect, lineage.word)
+  start = phonology.spell(traced.start)
+
+  var lines: List<Line> = [
+    Line { cells: ["century", "dialect", "change", "sequential", "simultaneous"] },
+    Line { cells: [arrival(word), word.first_dialect, "", start, start] },
+  ]
+  for at in traced.rows() {
+    sequential = describe_cell(phonology, changes, traced.sequential, at)
+    simultaneous = describe_cell(phonology, changes, traced.simultaneous, at)
+    lines.push(change_line(changes[at], sequential, simultaneous))
+  }
+
+  titled_table(history, lineage, lines)
+}
+
+pub fn traces(history: History, lineages: [Lineage]) -> Text {
+  divider = history.phonology.divider()
+  lineages.map(lineage => describe_trace(history, divider, lineage)).join("\n")
+}
+
+pub fn no_match(gloss: Str, dialect: Text?) -> Text {
+  place = if dialect is some(name) { " in {name}" } else { "" }
+  "no word{place} has the gloss '{gloss}'"
+}
+
+// Says why there's no comparison or trace.
 pub fn too_long(history: History, found: TooLong, limit: Int) -> Text {
   dialect = history.dialects[found.dialect]
   "in century {found.century} of {found.mode.name} mode, "
