@@ -67,6 +67,13 @@ pub fn Dialect.changes_for(self, word: Size) -> [Change] {
   @changes[@words[word].first_change..]
 }
 
+// The changes that the word's first dialect had been through when it arrived, in order.
+pub fn Dialect.changes_before(self, word: Size) -> [Change] {
+  require word < @words.size
+
+  @changes[..@words[word].first_change]
+}
+
 pub fn Dialect.changes_by_century(self, word: Size) -> List<[Change]> {
   require word < @words.size
   claim are_centuries_of(@changes_for(word), result)
@@ -180,6 +187,12 @@ pub fn History.add_word(edit self, dialect: Size, gloss: Str, sounds: [Text]) {
     identical(@dialects[dialect].changes_for(word), before.changes_for(word))
   }
 
+  // They all came before it, inherited ones included.
+  claim identical(@dialects[dialect].changes_before(before.words.size), before.changes)
+  claim every word in 0..before.words.size {
+    identical(@dialects[dialect].changes_before(word), before.changes_before(word))
+  }
+
   @dialects[dialect].add_word(gloss, sounds, @century)
 }
 
@@ -196,6 +209,7 @@ pub fn History.add_change(edit self, dialect: Size, change: Change) {
   claim @dialects[dialect].words == before.words
   claim every word in 0..before.words.size {
     identical(@dialects[dialect].changes_for(word), before.changes_for(word) + [change])
+      and identical(@dialects[dialect].changes_before(word), before.changes_before(word))
   }
 
   @dialects[dialect].add_change(change)
@@ -214,6 +228,7 @@ pub fn History.split(edit self, parent: Size, name: Str) {
   // No word loses or gains any of its past by being in the new dialect.
   claim every word in 0..@dialects[parent].words.size {
     identical(@dialects[count].changes_for(word), @dialects[parent].changes_for(word))
+      and identical(@dialects[count].changes_before(word), @dialects[parent].changes_before(word))
   }
 
   left_in = @century else panic("a century has begun")

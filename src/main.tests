@@ -342,3 +342,19 @@ test "options that don't go together exit with 2, and a mistake in the history w
       == CommandResult { exit_code, stderr: "soundstep: {message}\n" }
   })
 }
+
+test "the changes that a loan came too late for go above its row" with scenarios {
+  stdout = """
+    su.ka.te 'sugar' in Hill
+      century   dialect  change    sequential           simultaneous
+      1         Talu     lenition  - (before the loan)  - (before the loan)
+      2         Hill     apocope   - (before the loan)  - (before the loan)
+      2 (loan)  Hill               su.ka.te             su.ka.te
+      2         Hill     syncope   suk.te               suk.te
+      2         Hill     raising   suk.ti               suk.ti
+
+    """
+  with_tool(() => {
+    expect run_command("--trace sugar --dialect Hill", input: sugar) == CommandResult { stdout }
+  })
+}

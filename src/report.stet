@@ -141,8 +141,12 @@ fn describe_trace(history: History, divider: Divider, lineage: Lineage) -> Text 
 
   var lines: List<Line> = [
     Line { cells: ["century", "dialect", "change", "sequential", "simultaneous"] },
-    Line { cells: [arrival(word), word.first_dialect, "", start, start] },
   ]
+  for change in traced.before_loan {
+    lines.push(change_line(change, "- (before the loan)", "- (before the loan)"))
+  }
+
+  lines.push(Line { cells: [arrival(word), word.first_dialect, "", start, start] })
   for at in traced.rows() {
     sequential = describe_cell(phonology, changes, traced.sequential, at)
     simultaneous = describe_cell(phonology, changes, traced.simultaneous, at)

@@ -28,7 +28,12 @@ fn Column.is_bare(self, change: Size) -> Bool {
   @turns[change] is not :rewrote(_) and @reasons[change].is_empty()
 }
 
-pub data Trace { start: Form, sequential: Column, simultaneous: Column }
+pub data Trace {
+  start: Form,
+  before_loan: List<Change>,  // Those that fit `start`, but came before the word did.
+  sequential: Column,
+  simultaneous: Column,
+}
 
 pub fn follow(divider: Divider, dialect: Dialect, word: Size) -> Trace {
   require word < dialect.words.size
@@ -43,11 +48,17 @@ pub fn follow(divider: Divider, dialect: Dialect, word: Size) -> Trace {
   claim result.sequential.is_explained(own, result.start)
   claim result.simultaneous.is_explained(own, result.start)
 
+  claim identical(
+    result.before_loan,
+    dialect.changes_before(word).filter(change => change.applies_in(result.start)),
+  )
+
   changes = dialect.changes_for(word)
   start = divider.divide(dialect.words[word].sounds)
+  before_loan = dialect.changes_before(word).filter(change => change.fits(start))
   sequential = explained(changes, start, column.in_turn(divider, changes, start))
   simultaneous = explained(changes, start, column.at_once(divider, changes, start))
-  Trace { start, sequential, simultaneous }
+  Trace { start, before_loan, sequential, simultaneous }
 }
 
 // Returns the changes that get a row.
