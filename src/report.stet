@@ -7,7 +7,7 @@ import ./lineage { Lineage, Outcome, TooLong }
 import ./phonology { Phonology }
 import ./reason { Reason }
 import ./syllables { Divider, Form }
-import ./tracing { Column }
+import ./tracing { Column, Trace }
 
 // Lists every word. `forms` has a list for each dialect.
 pub fn vocabulary(history: History, forms: [List<Form>]) -> Text {
@@ -130,6 +130,27 @@ fn change_line(change: Change, take sequential: Text, take simultaneous: Text) -
   Line { cells: ["{change.century}", change.dialect, change.name, sequential, simultaneous] }
 }
 
+// `rows` are one century's. Its other changes left both columns as they were.
+fn century_lines(
+  phonology: Phonology,
+  changes: [Change],
+  traced: Trace,
+  rows: [Size],
+) -> List<Line> {
+  turning_row = traced.turning_row(rows[0], rows[rows.size - 1] + 1)
+  rows.map(at => {
+    sequential = describe_cell(phonology, changes, traced.sequential, at)
+    simultaneous = describe_cell(phonology, changes, traced.simultaneous, at)
+    var line = change_line(changes[at], sequential, simultaneous)
+    if turning_row == at
+        and turning_point(traced.differs_after(at), traced.differs_after(at + 1)) is some(note) {
+      line.cells.push(note)
+    }
+
+    line
+  })
+}
+
 // A table with a row for each change.
 fn describe_trace(history: History, divider: Divider, lineage: Lineage) -> Text {
   phonology = history.phonology
@@ -147,10 +168,12 @@ fn describe_trace(history: History, divider: Divider, lineage: Lineage) -> Text 
   }
 
   lines.push(Line { cells: [arrival(word), word.first_dialect, "", start, start] })
-  for at in traced.rows() {
-    sequential = describe_cell(phonology, changes, traced.sequential, at)
-    simultaneous = describe_cell(phonology, changes, traced.simultaneous, at)
-    lines.push(change_line(changes[at], sequential, simultaneous))
+  for rows in traced.rows().chunks_by(at => changes[at].century) {
+    century = changes[rows[0]].century
+    lines.append(century_lines(phonology, changes, traced, rows))
+    if lineage.stages.find_where(stage => stage.century == century) is some(stage) {
+      lines[lines.size - 1].marks = marks_of(history, divider, lineage, stage)
+    }
   }
 
   titled_table(history, lineage, lines)

@@ -80,3 +80,33 @@ pub fn Trace.rows(self) -> List<Size> {
 
   rows
 }
+
+// Whether the columns' latest forms differ after that many changes.
+pub fn Trace.differs_after(self, count: Size) -> Bool {
+  spec one = column.form_after(@start, @sequential.turns[..count]).sounds
+  spec other = column.form_after(@start, @simultaneous.turns[..count]).sounds
+  require count <= @sequential.turns.size and count <= @simultaneous.turns.size
+  claim result == (one != other)
+
+  column.latest(@start, @sequential.turns[..count]).sounds
+    != column.latest(@start, @simultaneous.turns[..count]).sounds
+}
+
+// Returns the change at which a century's columns separate or rejoin for the last time, or none if
+// the century ends as it began. Its changes go from `first` up to `end`.
+pub fn Trace.turning_row(self, first: Size, end: Size) -> Size? {
+  require first <= end <= @sequential.turns.size and end <= @simultaneous.turns.size
+  claim (result is none) == (@differs_after(first) == @differs_after(end))
+  claim if result is some(row) {
+    first <= row < end
+      and @differs_after(row) == @differs_after(first)
+      and every later in row + 1..end + 1 { @differs_after(later) == @differs_after(end) }
+  }
+
+  differs = @differs_after(end)
+  if @differs_after(first) == differs { return none }
+
+  var row = end - 1
+  while @differs_after(row) == differs { row -= 1 }
+  row
+}
