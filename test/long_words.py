@@ -16,9 +16,10 @@ LIMIT = 1000
 TOP = ["vowels a e", "consonants t r s", "language D0"]
 
 
-def refusal(history):
+def refusal(history, *options):
     """Returns the century, mode, gloss and dialect that the message names."""
-    run = subprocess.run([os.environ["PROGRAM"]], input=history, capture_output=True, encoding="utf-8", timeout=30)
+    command = [os.environ["PROGRAM"], *options]
+    run = subprocess.run(command, input=history, capture_output=True, encoding="utf-8", timeout=30)
     assert (run.returncode, run.stdout) == (1, ""), (run.returncode, history)
     return re.search(r"century (\S+) of (\w+) mode, '(.*)' in (\w+)", run.stderr).groups()
 

@@ -13,15 +13,15 @@ import sys
 sys.dont_write_bytecode = True
 from same_as_old import langsim, random_history, run_program, vocabulary
 
-Word = collections.namedtuple("Word", "gloss sounds arrival first_dialect changes")
+Word = collections.namedtuple("Word", "gloss sounds arrival first_dialect earlier changes")
 Site = collections.namedtuple("Site", "start end new")
 Step = collections.namedtuple("Step", "change site before after")
 
 
 class Change(langsim.Rule):
-    def __init__(self, text, century, phonology):
+    def __init__(self, text, dialect, century, phonology):
         self.name, _, rule = text.partition(":")
-        self.century = century
+        self.dialect, self.century = dialect, century
         super().__init__(rule, phonology)
 
     def sites(self, word, first=0):
@@ -31,24 +31,27 @@ class Change(langsim.Rule):
 
 def read(history, phonology):
     """Returns each dialect's words, and the names that it has had, with the century each began in."""
-    words, names, century = {}, {}, None
+    words, names, past, century = {}, {}, {}, None
     for line in history.splitlines():
         match line.split():
             case ["language", original]:
-                words[original], names[original] = [], [(None, original)]
+                words[original], names[original], past[original] = [], [(None, original)], ()
             case ["century", number]:
                 century = int(number)
             case ["word", spelling, *gloss]:
-                words[original].append(Word(" ".join(gloss), phonology.read(spelling), None, original, []))
+                words[original].append(Word(" ".join(gloss), phonology.read(spelling), None, original, (), []))
             case ["borrow", dialect, spelling, *gloss]:
-                words[dialect].append(Word(" ".join(gloss), phonology.read(spelling), century, dialect, []))
+                sounds = phonology.read(spelling)
+                words[dialect].append(Word(" ".join(gloss), sounds, century, dialect, past[dialect], []))
             case ["change", dialect, *text]:
-                change = Change(" ".join(text), century, phonology)
+                change = Change(" ".join(text), dialect, century, phonology)
+                past[dialect] += (change,)
                 for word in words[dialect]:
                     word.changes.append(change)
             case ["split", dialect, "from", parent]:
                 words[dialect] = [word._replace(changes=list(word.changes)) for word in words[parent]]
                 names[dialect] = names[parent] + [(century, dialect)]
+                past[dialect] = past[parent]
     return words, names
 
 
