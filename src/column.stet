@@ -20,8 +20,6 @@ pub fn latest(start: Form, turns: [Turn]) -> read Form {
   claim result == form_after(start, turns)
 
   for at in reverse 0..turns.size {
-    invariant form_after(start, turns) == form_after(start, turns[..at])
-
     if turns[at] is :rewrote(form) { return form }
   }
 
@@ -62,7 +60,6 @@ pub fn in_turn(divider: Divider, changes: [Change], start: Form) -> List<Turn> {
   var turns = List<Turn>(), form = copy start
   for at in 0..changes.size {
     invariant form.is_divided() and form == form_after(start, turns)
-    invariant are_in_turn(changes[..at], start, turns)
 
     run = sequential.run(divider, changes[at..at + 1], form)
     form = run.form
