@@ -17,6 +17,7 @@ Building needs Python 3.11 and a C compiler. Keep the folder soundstep.foreign b
     tmp/soundstep examples/talu.history                       # compares the two modes
     tmp/soundstep examples/talu.history --words sequential    # lists the final vocabulary
     tmp/soundstep --words simultaneous < examples/talu.history
+    tmp/soundstep examples/talu.history --trace wolf          # follows a word, change by change
     python3 old/langsim.py examples/talu.history              # runs the old module alone
 
 The comparison begins like this, and examples/talu.report has the rest.
@@ -38,11 +39,46 @@ rewrote some of the same stretch again.
 
 The comparison refuses a history in which any word has more than 1,000 sounds at the end of a change's
 turn in sequential mode, or after a century's changes in simultaneous mode. It then prints only a
-message with the word's gloss, the century and the mode. `--words` has no limit.
+message with the word's gloss, the century and the mode. A trace does the same, for the words that it
+traces. `--words` has no limit.
 
 The exit code is 0 whether or not the runs separate, 1 for a mistake in the history or a word that's
-too long, 2 for a wrong option or unreadable input, and 3 if the output was lost. A closed pipe
-gives 141.
+too long, 2 for a wrong option, unreadable input or a trace that matches no word, and 3 if the output
+was lost. A closed pipe gives 141.
+
+## Tracing a word
+`--trace GLOSS` prints a table for each lineage with exactly that gloss, whether or not it diverges,
+in the order of `--words`. `--dialect NAME` keeps only those that end in that dialect. Put a gloss of
+several words in quotes, and write one that begins with a hyphen as `--trace=-ness`. A trace can't be
+combined with `--words`. This is `--trace wolf --dialect Talu`, on examples/talu.history:
+
+    lu.pe 'wolf' in Talu
+      century  dialect  change     sequential               simultaneous
+      start    Talu                lu.pe                    lu.pe
+      1        Talu     lenition   lu.be                    lu.be
+      2        Talu     apocope    lub                      lub
+      2        Talu     devoicing  lup                      - (too early: apocope)  <- separate
+        * apocope enabled devoicing: lu.be > lub
+      5        Talu     devoicing  - (too late: devoicing)  lup                     <- rejoin
+
+Each row is a change, with the dialect on its line. If it rewrote the word, the cell is the word
+afterwards. In simultaneous mode, that's the century's starting form with the rewrites of this change
+and those above it in the century. Otherwise the cell is `-`, with any reasons. A change with a bare
+`-` in both columns has no row.
+
+Reasons go by the forms in their own column, across centuries. A change *fits* a form if, alone, it
+would rewrite it. The form that it *saw* is the latest above it, or in simultaneous mode the century's
+starting form.
+
+| Reason | What happened |
+|-|-|
+| `lost to X` | It fitted the form that it saw, but overlapping rewrites won. X is the first-written change that made one. This reason stands alone. |
+| `too late: X` | It fitted a form before the one that it saw. X rewrote the last such form. |
+| `too early: X` | It fits a form after the one that it saw. X made the first such form. A change can be both too late and too early. |
+| `before the loan` | It fits the form that a loan arrived with, but the borrowing dialect had already been through it. These rows go above the loan's, and help to date it. |
+
+`<- separate` and `<- rejoin` are in the same centuries as in the comparison, on the last row at which
+the columns' latest forms part or meet. A century's marks follow its last row.
 
 ## Writing a history
 A history is UTF-8 text, and things happen in the order that they're written. A line that begins
@@ -76,7 +112,7 @@ doesn't. It goes for any class of two or more sounds, `V` and `C` included, but 
 braces. So `Liquid Stop > {Stop} {Liquid}` asks for the pairing by position.
 
 ## What's proved, and what's tested
-The proofs begin with a history that has been read, and stop at the lineages or words to print. They
+The proofs begin with a history that has been read, and stop at the lineages, words or cells to print. They
 take the syllable breaks as Python gives them, and don't say that a run finishes without a panic.
 
 **Proved**, for every such history:
@@ -106,6 +142,15 @@ take the syllable breaks as Python gives them, and don't say that a run finishes
 - **The report's list** has each lineage whose two forms ever differ, once, and no other. They're in
   order of the century in which they first differ, then of dialect and then of word. That settles
   which word is first in a tie.
+- **A trace's columns** start with the word's sounds, and go through that word's list of changes and
+  no others. In sequential mode, each change runs on the latest form above it. In simultaneous mode,
+  each century's rewrites are chosen from the latest form above that century, and a change that made
+  one shows them up to its own. A change gets a row just if it has a form or a reason in some column.
+- **A trace's reasons.** Every `lost to`, `too late` and `too early` is true of its column and points
+  to the right change, and none is left out. The changes before a loan are those that its dialect had
+  been through, and a trace keeps just the ones that fit it, in order.
+- **A trace's turning point.** Given a century's rows, one is picked just if the columns agree at one
+  end of them and differ at the other. It's the last at which they turn that way.
 
 **Only tested:**
 - That sequential mode matches the old module. It's compared word for word on generated histories,
@@ -113,6 +158,10 @@ take the syllable breaks as Python gives them, and don't say that a run finishes
 - Reading a history and its changes, and printing, with the spellings and the names of dialects and
   changes. test/whole_report.py compares every printed line with a model's, on random histories. The
   rules on loans and splits are also tested from the file to the final words, in both modes.
+- That a trace agrees with the comparison and with `--words`, on generated and random histories.
+  Which words a gloss and a dialect pick out, and that only those can be refused. Grouping a trace's
+  rows by century, and printing them with their names, notes and marks. test/whole_trace.py compares
+  every printed line with a model's, on random histories.
 - That a class that changes place is refused, on every arrangement of a few classes and sets, up to
   three a side. That a loan's first row prints the name that was kept with it.
 - That the limit is 1,000, what the refusal prints, and that it's prompt. test/long_words.py tries
