@@ -112,8 +112,9 @@ doesn't. It goes for any class of two or more sounds, `V` and `C` included, but 
 braces. So `Liquid Stop > {Stop} {Liquid}` asks for the pairing by position.
 
 ## What's proved, and what's tested
-The proofs begin with a history that has been read, and stop at the lineages, words or cells to print. They
-take the syllable breaks as Python gives them, and don't say that a run finishes without a panic.
+The proofs begin with a history that has been read, and stop at the lineages, words or cells to
+print. They take the syllable breaks as Python gives them, and don't say that a run finishes without
+a panic.
 
 **Proved**, for every such history:
 - **Words and loans.** An added word has the sounds and gloss that were given, the current century
@@ -149,8 +150,8 @@ take the syllable breaks as Python gives them, and don't say that a run finishes
 - **A trace's reasons.** Every `lost to`, `too late` and `too early` is true of its column and points
   to the right change, and none is left out. The changes before a loan are those that its dialect had
   been through, and a trace keeps just the ones that fit it, in order.
-- **A trace's turning point.** Given a century's rows, one is picked just if the columns agree at one
-  end of them and differ at the other. It's the last at which they turn that way.
+- **A trace's turning point.** Given a century's changes, one is picked just if the columns agree at
+  one end of them and differ at the other. It's the last at which they turn that way.
 
 **Only tested:**
 - That sequential mode matches the old module. It's compared word for word on generated histories,
