@@ -1,7 +1,12 @@
 # Notes
 
 ## Open questions
-None.
+- **Should a sign between the letters of one sound be ignored too?** With `t`, `h` and `th` declared,
+  ignoring the dot would give `at.ha` the sound `th`, but the old module reads `t` and `h`. Rule 1
+  wins, so a sign keeps two sounds apart. That's also what `at.ha` means in this program's output.
+- **Should a declared sound still be able to have `*`, `ˈ` or `ˌ` in its name?** A history may declare
+  `ˈa`, `k*` or even `ˈ`, and the old module reads those as sounds. So by rule 1 they're still sounds,
+  and aren't ignored as signs. The other way to keep that rule is to refuse histories that work today.
 
 ## Rules that must always hold
 1. In sequential mode, every word comes out exactly as the old module makes it, for every history
@@ -21,6 +26,8 @@ None.
 10. Every reason in a trace is true, and none is left out.
 11. A trace shows no change from another branch, and never rewrites a loan by a change from before its
     arrival.
+12. Syllables are divided by the usual rule, wherever the dots were typed.
+13. A sign in a spelling never adds a sound of its own to a word.
 
 ## Other rules that a user would notice
 - The "two histories" are the two runs of one history file.
@@ -45,6 +52,11 @@ None.
   new dialect's changes below it apply at once.
 - A word that loses all its sounds stays in the vocabulary, as `∅`.
 - A syllable that would be misread is printed with hyphens, as in `t-ʃ-a`.
+- The signs in a word's or a loan's spelling are one `*` as its first character, and any `.`, `ˈ` or
+  `ˌ`. Reading from the left, one is skipped wherever no declared sound fits.
+- No sound reaches across a sign. So `a.ː` is a mistake if only `a` and `aː` are declared.
+- A hyphen needs a sound on each side, though signs may come between. So `lu-ˈpe` is accepted, and
+  `*-pe` and `lu-.-pe` are mistakes.
 - Sounds are compared as they're typed, so `ã` as one character isn't `a` with a combining tilde.
 - Each dialect's word is its own lineage, so one that separates before a split is shown once for each
   dialect. It's shown even if its two forms agree again later.
