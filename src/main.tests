@@ -525,3 +525,138 @@ test "a separation is on its century's last turn, and other words may be too lon
     expect run_command(`--trace "sea salt"`, input: humming) == CommandResult { stdout }
   })
 }
+
+const dictionary_top = """
+  vowels a e i o u
+  consonants p t k b d g s h l m n r
+  class Stop = p t k
+  class Voiced = b d g
+  onsets tr dr
+  language Talu
+
+  """
+
+test "a word is listed without the signs that it was typed with" with scenarios {
+  events = """
+    word *ˈlu.pe wolf
+    word lupe plain wolf
+    word ˌka.piˈta head
+    word *imaru night
+    word ˈson.t-ra river
+    century 1
+    change Talu lenition: Stop > Voiced / V _ V
+    century 2
+    change Talu apocope: e > 0 / _ #
+    change Talu devoicing: Voiced > Stop / _ #
+    """
+  stdout = """
+    Talu  lup       wolf
+    Talu  lup       plain wolf
+    Talu  ka.bi.da  head
+    Talu  i.ma.ru   night
+    Talu  son.tra   river
+
+    """
+  with_tool(() => {
+    expect run_command("--words sequential", input: dictionary_top + events)
+      == CommandResult { stdout }
+  })
+}
+
+test "words and loans are compared without their signs" with scenarios {
+  events = """
+    word *ˈlu.pe wolf
+    word ka.ˈpi.ta head
+    century 1
+    change Talu lenition: Stop > Voiced / V _ V
+    century 2
+    borrow Talu suˈka.de sugar
+    change Talu apocope: e > 0 / _ #
+    change Talu devoicing: Voiced > Stop / _ #
+    """
+  stdout = """
+    The two histories separate in century 2, at lu.pe 'wolf' in Talu.
+    Lineages that diverge: 2 of 3.
+
+    lu.pe 'wolf' in Talu
+      century  dialect  sequential                simultaneous
+      start    Talu     lu.pe                     lu.pe
+      1        Talu     lu.be (lenition)          lu.be (lenition)
+      2        Talu     lup (apocope, devoicing)  lub (apocope)     <- separate
+        * apocope enabled devoicing: lu.be > lub
+
+    su.ka.de 'sugar' in Talu
+      century   dialect  sequential                   simultaneous
+      2 (loan)  Talu     su.ka.de                     su.ka.de
+      2         Talu     su.kat (apocope, devoicing)  su.kad (apocope)  <- separate
+        * apocope enabled devoicing: su.ka.de > su.kad
+
+    """
+  with_tool(() => {
+    expect run_command("", input: dictionary_top + events) == CommandResult { stdout }
+  })
+}
+
+test "syllables are divided by the usual rule, wherever the dots were typed" with scenarios {
+  events = """
+    word lup.e wolf
+    word sont.ra river
+    word .ka..taˈˌ house
+    word a.kta deed
+    century 1
+    change Talu weakening: Stop > h / _ .
+    """
+  stdout = """
+    Talu  lu.pe    wolf
+    Talu  son.tra  river
+    Talu  ka.ta    house
+    Talu  ah.ta    deed
+
+    """
+  with_tool(() => {
+    expect run_command("--words simultaneous", input: dictionary_top + events)
+      == CommandResult { stdout }
+  })
+}
+
+test "a traced loan loses its signs, and its gloss keeps them" with scenarios {
+  events = """
+    word lupe wolf
+    century 1
+    change Talu lenition: Stop > Voiced / V _ V
+    century 2
+    borrow Talu *ˌsu.kaˈte *sugar (n.)
+    change Talu apocope: e > 0 / _ #
+    change Talu devoicing: Voiced > Stop / _ #
+    """
+  stdout = """
+    su.ka.te '*sugar (n.)' in Talu
+      century   dialect  change    sequential           simultaneous
+      1         Talu     lenition  - (before the loan)  - (before the loan)
+      2 (loan)  Talu               su.ka.te             su.ka.te
+      2         Talu     apocope   su.kat               su.kat
+
+    """
+  with_tool(() => {
+    expect run_command(`--trace "*sugar (n.)"`, input: dictionary_top + events)
+      == CommandResult { stdout }
+  })
+}
+
+fn misspelled(line: Int, spelling: Str) -> CommandResult {
+  stderr = "soundstep: line {line}: '{spelling}' isn't made of the declared sounds\n"
+  CommandResult { exit_code: 1, stderr }
+}
+
+test "a spelling that's refused is quoted as it was typed" with scenarios {
+  only_signs = dictionary_top + "word lupe wolf\nword *ˈ. nothing\n"
+  later_star = dictionary_top + "word *lu.pe wolf\nword ka*ta house\n"
+  undeclared = dictionary_top + "word ˈlu.pe wolf\ncentury 1\nborrow Talu *ˈzu.ka sugar\n"
+  dotted_onset = dictionary_top.replace("tr dr", "tr .dr") + "word lu.pe wolf\n"
+  with_tool(() => {
+    expect run_command("", input: only_signs) == misspelled(8, "*ˈ.")
+    expect run_command("", input: later_star) == misspelled(8, "ka*ta")
+    expect run_command("", input: undeclared) == misspelled(9, "*ˈzu.ka")
+    expect run_command("", input: dotted_onset) == misspelled(5, ".dr")
+  })
+}

@@ -1,6 +1,9 @@
 // The sounds that a history declares, and how words are spelled with them.
 import ./syllables { Divider, Form }
 
+// The syllable dot, and the signs for primary and secondary stress.
+const syllable_signs: List<Text> = [".", "ˈ", "ˌ"]
+
 pub data Phonology {
   vowels: List<Text> = [],
   consonants: List<Text> = [],
@@ -22,22 +25,36 @@ fn Phonology.longest_sound_size(self, spelling: Str) -> Size {
   longest
 }
 
-// Cuts a spelling into sounds, taking the longest that fits each time. A hyphen keeps two sounds
-// apart. Returns none if some part isn't a sound.
-pub fn Phonology.read(self, spelling: Str) -> List<Text>? {
+// Cuts a spelling into sounds, taking the longest that fits each time. Where none fits, it skips
+// one of `signs`, as the old module does. So a sign keeps two sounds apart, like a hyphen. Returns
+// none if some part is neither a sound nor a sign, or if a hyphen isn't between two sounds.
+pub fn Phonology.read(self, spelling: Str, signs: [Text] = []) -> List<Text>? {
   var sounds = List<Text>()
   for piece in spelling.split('-') {
+    count_before = sounds.size
     var rest = piece
-    loop {
+    while not rest.is_empty() {
       size = @longest_sound_size(rest)
-      if size == 0 { return none }
-      sounds.push(rest[..size])
-      rest = rest[size..]
-      if rest.is_empty() { break }
+      if size > 0 {
+        sounds.push(rest[..size])
+        rest = rest[size..]
+      } else {
+        sign = try signs.first_where(sign => rest.starts_with(sign))
+        rest = rest[sign.size..]
+      }
     }
+
+    if sounds.size == count_before { return none }
   }
 
   sounds
+}
+
+// Reads a word as a dictionary prints it, such as *ˈlu.pe.
+pub fn Phonology.read_word(self, spelling: Str) -> List<Text>? {
+  // A declared sound may itself begin with a star.
+  begins_with_sound = @longest_sound_size(spelling) > 0
+  @read(if begins_with_sound { spelling } else { spelling.trim_prefix("*") }, syllable_signs)
 }
 
 // Puts dots between the syllables. A syllable that would be misread, as t and h would be for th,

@@ -42,4 +42,33 @@ test "a spelling reads back as the same sounds" (first: Letter, rest: List<Lette
   sounds: List<Text> = ([first] + rest).map(letter => "{letter.name}")
   spelling = phonology.spell(phonology.divider().divide(sounds))
   expect phonology.read(spelling.replace(".", "-")) == sounds
+  expect phonology.read_word(spelling) == sounds
+}
+
+test "a word's signs are ignored" {
+  expect sample().read_word(each("*ˈpa.ti", "ˌpatˈi", ".pa..tiˈˌ", "*pati", "pa-ˈti", "pa.-ti"))
+    == ["p", "a", "t", "i"]
+}
+
+test "signs alone aren't a word" {
+  expect sample().read_word(each("", "*", ".", "ˈ", "ˌ", "*ˈ.")) is none
+}
+
+test "signs don't excuse an undeclared sound, a stray hyphen or a later star" {
+  expect sample().read_word(each("*ˈpo", "'pa", "pa.∅")) is none
+  expect sample().read_word(each("*-pa", ".-pa", "pa-ˈ", "pa-.-ti")) is none
+  expect sample().read_word(each("**pa", "ˈ*pa", "pa-*ti", "pa.*ti", "pa*")) is none
+}
+
+test "no sound reaches across a sign" {
+  sign = each(".", "ˈ", "ˌ")
+  expect sample().read_word("at{sign}ha") == ["a", "t", "h", "a"]
+  expect sample().read_word("pa{sign}ː") is none
+}
+
+test "a declared sound keeps what looks like a sign" {
+  phonology = Phonology { vowels: ["a", "ˈa"], consonants: ["k", "k*", "h", "*h", "ˌ"] }
+  expect phonology.read_word("*hˈak*a") == ["*h", "ˈa", "k*", "a"]
+  expect phonology.read_word("*ˈka.ˈa") == ["k", "a", "ˈa"]
+  expect phonology.read_word("**haˌ") == ["*h", "a", "ˌ"]
 }

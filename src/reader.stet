@@ -47,8 +47,8 @@ fn check_new_name(names: Notation, name: Str) {
   }
 }
 
-fn read_spelling(phonology: Phonology, spelling: Str) -> List<Text> {
-  phonology.read(spelling) else fail mistake("'{spelling}' isn't made of the declared sounds")
+fn misspelled(spelling: Str) -> Mistake {
+  mistake("'{spelling}' isn't made of the declared sounds")
 }
 
 // Reads a line of the first part. That ends with the language's line, which starts the history.
@@ -71,7 +71,7 @@ fn declare(edit names: Notation, keyword: Str, rest: [Str]) -> History? {
       names.classes[name] = sounds
     }
     ("onsets", [_, ..]) => for spelling in rest {
-      cluster = read_spelling(names.phonology, spelling)
+      cluster = names.phonology.read(spelling) else fail misspelled(spelling)
       if cluster.any(sound => names.phonology.vowels.has(sound)) {
         fail mistake("the onset '{spelling}' has a vowel in it")
       }
@@ -114,7 +114,8 @@ fn record(edit history: History, names: Notation, keyword: Str, rest: [Str]) {
         fail mistake("after the first century's line, use 'borrow'")
       }
 
-      history.add_word(0, rest[1..].join(" "), read_spelling(names.phonology, spelling))
+      sounds = names.phonology.read_word(spelling) else fail misspelled(spelling)
+      history.add_word(0, rest[1..].join(" "), sounds)
     }
     ("century", [number]) => {
       century = number.to_int() else fail misshapen(keyword)
@@ -131,7 +132,7 @@ fn record(edit history: History, names: Notation, keyword: Str, rest: [Str]) {
       history.add_change(find_dialect(history, dialect), change)
     }
     ("borrow", [dialect, spelling, _, ..]) => {
-      sounds = read_spelling(names.phonology, spelling)
+      sounds = names.phonology.read_word(spelling) else fail misspelled(spelling)
       history.add_word(find_dialect(history, dialect), rest[2..].join(" "), sounds)
     }
     ("split", [name, "from", parent]) => {

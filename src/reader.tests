@@ -77,6 +77,22 @@ test "mistakes among the events" {
   expect refusal("{dated}change Old voicing: p > x") == "6: 'x' isn't a sound or a class"
 }
 
+test "onsets, classes and changes take no signs" {
+  sign = each("*", ".", "ˈ", "ˌ")
+  expect refusal("consonants t r\nonsets {sign}tr")
+    == "2: '{sign}tr' isn't made of the declared sounds"
+  expect refusal("vowels a\nclass Low = {sign}a") == "2: '{sign}a' isn't a sound or a class"
+
+  message = if sign == "." {
+    "# and . can only come after the /"
+  } else {
+    "'{sign}a' isn't a sound or a class"
+  }
+
+  expect refusal("{samples.declarations}century 1\nchange Old raising: {sign}a > e")
+    == "6: {message}"
+}
+
 // Changes one byte of a valid history, or cuts the history off there.
 test "a damaged history is read or refused" (position: u16, new_byte: u8?) {
   var input = copy every_line.bytes
