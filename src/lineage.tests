@@ -57,7 +57,7 @@ const tidy_history = """
 
 // Spaces, line endings, characters that can't be seen, and those that mean something in a history.
 const odd_characters = " \t\u{a0}\u{2003}\u{3000}\n\r\x0b\x0c\x1c\u{85}\u{2028}"
-  + "\u{feff}\u{200b}\u{2060}\u{ad}\u{303}#.:-_/>\{}=0∅\\|"
+  + "\u{feff}\u{200b}\u{2060}\u{ad}\u{303}#.:-_/>\{}=0∅\\|*ˈˌ"
 
 test "an untidy history is refused, or else matches the old module" {
   expect vocabulary(tidy_history, :sequential) == OldSimulator.run(tidy_history)
@@ -68,6 +68,22 @@ test "an untidy history is refused, or else matches the old module" {
     words = vocabulary(text, :sequential) catch reader.BadHistory(_) { continue }
     expect words == OldSimulator.run(text)
   }
+}
+
+test "a short spelling is refused, or else matches the old module" {
+  sounds = each(
+    "vowels a\nconsonants t h th",
+    "vowels a ah\nconsonants t",  // Here h is only a part of a sound.
+    "vowels a ˈa\nconsonants t h *h t* tˈh ˌ",
+    "vowels a\nconsonants t h * ˈ",
+  )
+  top = "{sounds}\nlanguage Old\n"
+  phonology = reader.read(top).phonology
+  accepted = samples.short_spellings().filter(spelling => phonology.read_word(spelling) is not none)
+  expect accepted.has("*ˈt.a")
+
+  text = top + accepted.map(spelling => "word {spelling} {spelling}\n").join("")
+  expect vocabulary(text, :sequential) == OldSimulator.run(text)
 }
 
 test "a word that doubles twelve times matches the old module" {

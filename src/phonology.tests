@@ -1,3 +1,5 @@
+import ./samples
+
 fn sample() -> Phonology {
   Phonology {
     vowels: ["a", "aː", "i"],
@@ -58,6 +60,14 @@ test "signs don't excuse an undeclared sound, a stray hyphen or a later star" {
   expect sample().read_word(each("*ˈpo", "'pa", "pa.∅")) is none
   expect sample().read_word(each("*-pa", ".-pa", "pa-ˈ", "pa-.-ti")) is none
   expect sample().read_word(each("**pa", "ˈ*pa", "pa-*ti", "pa.*ti", "pa*")) is none
+}
+
+test "with one letter to a sound, a spelling reads as if it had been cleaned by hand" {
+  phonology = Phonology { vowels: ["a"], consonants: ["t"] }
+  for spelling in samples.short_spellings() {
+    cleaned = spelling.trim_prefix("*").replace(".", "").replace("ˈ", "").replace("ˌ", "")
+    expect phonology.read_word(spelling) == phonology.read(cleaned)
+  }
 }
 
 test "no sound reaches across a sign" {

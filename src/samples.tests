@@ -78,6 +78,17 @@ pub type Word = List<Letter> where 1 <= it.size <= 8
 
 pub fn spelling(word: Word) -> Text { word.map(letter => letter.name).join("") }
 
+// Every spelling of up to five characters, from a few letters, the hyphen and the signs.
+pub fn short_spellings() -> List<Text> {
+  var spellings = List<Text>(), longest: List<Text> = [""]
+  for _ in 0..5 {
+    longest = longest.flat_map(start => "ath-*.ˈˌ".char_list().map(char => "{start}{char}"))
+    spellings.extend(longest)
+  }
+
+  spellings
+}
+
 pub table Name | text: Str {
   original     | "Old"
   north        | "North"

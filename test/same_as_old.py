@@ -64,6 +64,18 @@ def random_history(seed, words, centuries):
     return "\n".join(lines) + "\n"
 
 
+def with_signs(history, seed):
+    """Scatters signs through each word's and loan's spelling, even between the letters of th or tʃ."""
+    rng = random.Random(seed)
+
+    def add_signs(match):
+        # No sound begins with ː, so a sign before it would be a mistake.
+        spelling = re.sub("(?!ː)", lambda _: rng.choice(["", "", "", ".", "ˈ", "ˌ", ".ˈ"]), match[2])
+        return f"{match[1]} {rng.choice(['', '*'])}{spelling}"
+
+    return re.sub(r"^(word|borrow \S+) (\S+)", add_signs, history, flags=re.MULTILINE)
+
+
 def run_program(history, *options):
     command = [os.environ["PROGRAM"], *options]
     return subprocess.run(command, input=history, stdout=subprocess.PIPE, encoding="utf-8", check=True).stdout
@@ -96,4 +108,5 @@ def check_report(report, sequential, simultaneous):
 if __name__ == "__main__":
     for seed in range(20):
         check(random_history(seed, words=40, centuries=6))
+        check(with_signs(random_history(seed, words=40, centuries=6), seed))
     check(random_history(20, words=1000, centuries=20))
