@@ -15,6 +15,8 @@ pub fn Phonology.has(self, sound: Str) -> Bool { @vowels.has(sound) or @consonan
 pub fn Phonology.divider(self) -> Divider { Divider.new(@vowels, @onsets) }
 
 fn Phonology.longest_sound_size(self, spelling: Str) -> Size {
+  claim result == 0 or (result <= spelling.size and @has(spelling[..result]))
+
   var longest: Size = 0
   for sounds in [@vowels[..], @consonants[..]] {
     for sound in sounds {
@@ -29,6 +31,10 @@ fn Phonology.longest_sound_size(self, spelling: Str) -> Size {
 // one of `signs`, as the old module does. So a sign keeps two sounds apart, like a hyphen. Returns
 // none if some part is neither a sound nor a sign, or if a hyphen isn't between two sounds.
 pub fn Phonology.read(self, spelling: Str, signs: [Text] = []) -> List<Text>? {
+  claim if result is some(found) {
+    found.size > 0 and every sound in found { @has(sound) }
+  }
+
   var sounds = List<Text>()
   for piece in spelling.split('-') {
     count_before = sounds.size
@@ -52,6 +58,11 @@ pub fn Phonology.read(self, spelling: Str, signs: [Text] = []) -> List<Text>? {
 
 // Reads a word as a dictionary prints it, such as *ˈlu.pe.
 pub fn Phonology.read_word(self, spelling: Str) -> List<Text>? {
+  // A word is never empty, and has only declared sounds, so a sign can't become one.
+  claim if result is some(sounds) {
+    sounds.size > 0 and every sound in sounds { @has(sound) }
+  }
+
   // A declared sound may itself begin with a star.
   begins_with_sound = @longest_sound_size(spelling) > 0
   @read(if begins_with_sound { spelling } else { spelling.trim_prefix("*") }, syllable_signs)
