@@ -99,6 +99,18 @@ with `#` is a comment. The first four kinds of line come before `language`, and 
 
 A spelling is cut into the longest sounds that fit, and a hyphen keeps two apart, as in `t-ʃa`.
 
+On a `word` or `borrow` line, a spelling may also have the signs that a dictionary prints: one `*` as
+its first character, and the syllable dot `.` and the stress signs `ˈ` (U+02C8) and `ˌ` (U+02CC)
+anywhere. They're dropped, so `*ˈlu.pe` is the same word as `lupe`. The program divides syllables
+itself, so `lup.e` is `lu.pe` too. A spelling with nothing but signs is a mistake, and so is one with
+a stray hyphen or a `*` further in. A gloss keeps its signs.
+
+So that every word still matches the old module, there are two exceptions:
+- A sign keeps two sounds apart, as a hyphen does. With `t`, `h` and `th` declared, `at.ha` has `t` and
+  `h`, while `a.tha` and `atha` have `th`.
+- A declared sound is read as that sound, even if its name has a `*`, `ˈ` or `ˌ` in it. If `ˈa` is a
+  vowel, `tˈa` has that vowel, while `ˈta` has plain `a`.
+
 A change is `TARGET > RESULT / BEFORE _ AFTER`, and the part from the `/` on is optional. Each part
 is a row of sounds, classes and sets such as `{p t k}`, with spaces between them. `0` or `∅` is an
 empty target or result. In the environment, `#` is a word's edge and `.` is a syllable's. A class or
@@ -112,11 +124,14 @@ doesn't. It goes for any class of two or more sounds, `V` and `C` included, but 
 braces. So `Liquid Stop > {Stop} {Liquid}` asks for the pairing by position.
 
 ## What's proved, and what's tested
-The proofs begin with a history that has been read, and stop at the lineages, words or cells to
-print. They take the syllable breaks as Python gives them, and don't say that a run finishes without
-a panic.
+Apart from the one on spellings, the proofs begin with a history that has been read, and stop at the
+lineages, words or cells to print. They take the syllable breaks as Python gives them, and don't say
+that a run finishes without a panic.
 
 **Proved**, for every such history:
+- **Spellings.** If a spelling is accepted, it's read as one or more sounds, each of them declared. So
+  a sign that wasn't declared never becomes a sound. Which spellings are accepted, and which of the
+  declared sounds they give, is only tested.
 - **Words and loans.** An added word has the sounds and gloss that were given, the current century
   and its dialect's name, and it keeps them through every split. Its dialect's other words stay as
   they were. Its list of changes starts empty, and never has one from a century before its arrival.
@@ -156,6 +171,10 @@ a panic.
 **Only tested:**
 - That sequential mode matches the old module. It's compared word for word on generated histories,
   on random ones of up to 1,000 words and 20 centuries, and on one with odd characters put into it.
+- That signs are dropped, and that typed dots don't move a syllable break. Every spelling of up to five
+  characters, from three letters, the hyphen and the signs, is compared with the same one cleaned by
+  hand and, if it's accepted, with the old module's reading. Random histories with signs are compared
+  with the old module too, syllables included.
 - Reading a history and its changes, and printing, with the spellings and the names of dialects and
   changes. test/whole_report.py compares every printed line with a model's, on random histories. The
   rules on loans and splits are also tested from the file to the final words, in both modes.
