@@ -124,14 +124,13 @@ doesn't. It goes for any class of two or more sounds, `V` and `C` included, but 
 braces. So `Liquid Stop > {Stop} {Liquid}` asks for the pairing by position.
 
 ## What's proved, and what's tested
-Apart from the one on spellings, the proofs begin with a history that has been read, and stop at the
-lineages, words or cells to print. They take the syllable breaks as Python gives them, and don't say
-that a run finishes without a panic.
+The proofs cover what happens between reading a history and printing the answer, and one rule on
+spellings. They don't say that Python divides syllables correctly, or that a run finishes without a
+crash. A *lineage* is one word of one dialect, followed through both modes.
 
-**Proved**, for every such history:
-- **Spellings.** If a spelling is accepted, it's read as one or more sounds, each of them declared. So
-  a sign that wasn't declared never becomes a sound. Which spellings are accepted, and which of the
-  declared sounds they give, is only tested.
+**Proved**, for every history:
+- **Spellings.** An accepted spelling is read as one or more sounds, all of them declared. That they're
+  the right sounds, with none added by a sign, is only tested. So is which spellings are accepted.
 - **Words and loans.** An added word has the sounds and gloss that were given, the current century
   and its dialect's name, and it keeps them through every split. Its dialect's other words stay as
   they were. Its list of changes starts empty, and never has one from a century before its arrival.
@@ -141,11 +140,11 @@ that a run finishes without a panic.
 - **Lineages.** Unless the comparison is refused, every word of every dialect has exactly one. It
   starts with the word's sounds, and goes through that word's list of changes and no others, a whole
   century at a time and in order. Each mode goes on from its own last form, by its rules below.
-- **The limit on length.** Every lineage is within it after each change's turn and each century's
-  changes. A comparison is refused only for a word that passes it in that century and mode, and was
-  within it in the earlier ones. In sequential mode, that's at the end of a turn, or partway through
-  the turn of a change that doesn't shorten the word.
-- **`--words`** takes every word through its own changes in the same way, and never runs the other mode.
+- **The limit on length.** A word that's compared is within the limit after each change in sequential
+  mode, and after each century's changes in simultaneous mode. A comparison is refused only if a word
+  does get too long, and the refusal has the first century in which that word did, and the mode.
+- **`--words`** takes every word through its own changes by the chosen mode's rules, and never runs the
+  other mode.
 - **Matching.** A change applies just where the word has its target, with its environment on either
   side, unless the sounds would stay as they are. It writes its result's sounds, or their partners.
 - **Simultaneous mode** only chooses rewrites that apply to the word as the century found it, and never
@@ -155,26 +154,29 @@ that a run finishes without a panic.
 - **Sequential mode** gives each change its turn, from left to right, and goes on after what it has
   just written. It makes every rewrite that this scan meets and no other, with the word divided again
   wherever syllables matter. A change rewrites a word of n sounds at most n + 1 times.
-- **The report's list** has each lineage whose two forms ever differ, once, and no other. They're in
-  order of the century in which they first differ, then of dialect and then of word. That settles
-  which word is first in a tie.
+- **The comparison's list** has each lineage whose two forms differ at the end of some century, once,
+  and no other. So a word that differs only partway through a century isn't listed. They're in order
+  of the century in which they first differ, then of dialect and then of word.
 - **A trace's columns** start with the word's sounds, and go through that word's list of changes and
   no others. In sequential mode, each change runs on the latest form above it. In simultaneous mode,
-  each century's rewrites are chosen from the latest form above that century, and a change that made
-  one shows them up to its own. A change gets a row just if it has a form or a reason in some column.
+  each century's rewrites are chosen from the latest form above that century, and a change's cell has
+  its own rewrites and those above it. A change gets a row exactly when it has a form or a reason in
+  either column.
 - **A trace's reasons.** Every `lost to`, `too late` and `too early` is true of its column and points
   to the right change, and none is left out. The changes before a loan are those that its dialect had
   been through, and a trace keeps just the ones that fit it, in order.
-- **A trace's turning point.** Given a century's changes, one is picked just if the columns agree at
-  one end of them and differ at the other. It's the last at which they turn that way.
+- **Where a trace separates or rejoins.** If the columns agree at one end of a century and differ at the
+  other, the note goes on the last change at which they turn that way. Otherwise there's no note.
+  Finding the century's rows, and choosing between `<- separate` and `<- rejoin`, is only tested.
 
 **Only tested:**
 - That sequential mode matches the old module. It's compared word for word on generated histories,
   on random ones of up to 1,000 words and 20 centuries, and on one with odd characters put into it.
-- That signs are dropped, and that typed dots don't move a syllable break. Every spelling of up to five
-  characters, from three letters, the hyphen and the signs, is compared with the same one cleaned by
-  hand and, if it's accepted, with the old module's reading. Random histories with signs are compared
-  with the old module too, syllables included.
+- That signs are dropped, and that typed dots don't move a syllable break, apart from the two
+  exceptions under "Writing a history". The tests try every spelling of up to five characters, from
+  three letters, the hyphen and the signs. Where each sound is one letter, it has to read as if it had
+  been cleaned by hand. If it's accepted, it has to match the old module, with longer sounds too.
+  Random histories with signs are also compared with the old module, syllables included.
 - Reading a history and its changes, and printing, with the spellings and the names of dialects and
   changes. test/whole_report.py compares every printed line with a model's, on random histories. The
   rules on loans and splits are also tested from the file to the final words, in both modes.
