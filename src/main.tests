@@ -660,3 +660,27 @@ test "a spelling that's refused is quoted as it was typed" with scenarios {
     expect run_command("", input: dotted_onset) == misspelled(5, ".dr")
   })
 }
+
+// A mistake in a history is refused in the same way, whatever the options.
+fn expect_mistake(input: Str, line: Int, message: Str) {
+  with_tool(() => {
+    for options in ["", "--words sequential", "--words simultaneous", "--trace father"] {
+      expect run_command(options, input: input)
+        == CommandResult { exit_code: 1, stderr: "soundstep: line {line}: {message}\n" }
+    }
+  })
+}
+
+test "a dictionary's stress is refused where stress is part of a sound" with scenarios {
+  input = """
+    vowels a ˈa ə
+    consonants t
+    language Talu
+    word tˈa.ta father
+    word ˈta.ta uncle
+    century 1
+    change Talu reduction: a > ə
+    """
+  message = "'ˈta.ta' would lose a ˈ, but this history writes stress as part of a sound"
+  expect_mistake(input, 5, message)
+}
