@@ -1,4 +1,5 @@
 import tasks
+import ./old_simulator { OldSimulator }
 import ./samples
 
 const every_line = """
@@ -113,4 +114,34 @@ test "a change keeps the dialect on its line, whichever inherits it that century
     """
   dialect = read(samples.declarations + events).dialects[2]
   expect dialect.changes_for(0).map(change => change.dialect) == ["Old", "Middle", "New"]
+}
+
+// The old module accepts any spelling, so it shows which signs would be dropped.
+test "a word or a loan is refused just if it would lose a stress sign that some sound has" {
+  (sounds, meaningful) = each(
+    ("vowels a\nconsonants t h\nclass ˈX = a", ""),
+    ("vowels a ˈa\nconsonants t h", "ˈ"),
+    ("vowels a\nconsonants t *h tˌh", "ˌ"),
+    ("vowels a ˈa aˌ\nconsonants t h", "ˈˌ"),
+    ("vowels a ˌe\nconsonants t h ˈ", "ˈˌ"),
+  )
+  top = "{sounds}\nlanguage Old\n"
+  phonology = read(top).phonology
+  spellings = samples.short_spellings().filter(spelling => spelling.char_count() <= 4)
+  old_words = OldSimulator.run(top + spellings.map(spelling => "word {spelling} sun\n").join(""))
+
+  start = top + each("word", "century 1\nborrow Old")
+  for at, spelling in spellings {
+    kept = old_words[at].sounds.join("")
+    lost = meaningful.char_list().filter(sign => kept.count("{sign}") != spelling.count("{sign}"))
+    outcome = refusal("{start} {spelling} sun")
+    quoted = "{start.lines().size}: '{spelling}'"
+    if phonology.read_word(spelling) is none {
+      expect outcome == "{quoted} isn't made of the declared sounds"
+    } else if lost.is_empty() {
+      expect outcome == "accepted"
+    } else {
+      expect outcome.starts_with("{quoted} would lose a {lost[0]},")
+    }
+  }
 }
