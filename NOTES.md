@@ -1,13 +1,5 @@
 # Notes
 
-## Open questions
-- **Should a sign between the letters of one sound be ignored too?** With `t`, `h` and `th` declared,
-  ignoring the dot would give `at.ha` the sound `th`, but the old module reads `t` and `h`. Rule 1
-  wins, so a sign keeps two sounds apart. That's also what `at.ha` means in this program's output.
-- **Should a declared sound still be able to have `*`, `ˈ` or `ˌ` in its name?** A history may declare
-  `ˈa`, `k*` or even `ˈ`, and the old module reads those as sounds. So by rule 1 they're still sounds,
-  and aren't ignored as signs. The other way to keep that rule is to refuse histories that work today.
-
 ## Rules that must always hold
 1. In sequential mode, every word comes out exactly as the old module makes it, for every history
    that's accepted. The old module doesn't change.
@@ -28,6 +20,7 @@
     arrival.
 12. Syllables are divided by the usual rule, wherever the dots were typed.
 13. A sign in a spelling never adds a sound of its own to a word.
+14. A word never loses a stress sign as it's read, if its history writes that sign as part of a sound.
 
 ## Other rules that a user would notice
 - The "two histories" are the two runs of one history file.

@@ -109,7 +109,11 @@ So that every word still matches the old module, there are two exceptions:
 - A sign keeps two sounds apart, as a hyphen does. With `t`, `h` and `th` declared, `at.ha` has `t` and
   `h`, while `a.tha` and `atha` have `th`.
 - A declared sound is read as that sound, even if its name has a `*`, `ˈ` or `ˌ` in it. If `ˈa` is a
-  vowel, `tˈa` has that vowel, while `ˈta` has plain `a`.
+  vowel, `tˈa` has that vowel.
+
+If any declared sound has `ˈ` in its name, the history writes stress as part of a sound, and a spelling
+from which a `ˈ` would be dropped is a mistake. The same goes, separately, for `ˌ`. So with
+`vowels a ˈa`, `ˈta.ta` is refused, while `tˈa.ta`, `ˈa.ta` and `ˌta.tˈa` are accepted.
 
 A change is `TARGET > RESULT / BEFORE _ AFTER`, and the part from the `/` on is optional. Each part
 is a row of sounds, classes and sets such as `{p t k}`, with spaces between them. `0` or `∅` is an

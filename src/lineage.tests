@@ -79,8 +79,11 @@ test "a short spelling is refused, or else matches the old module" {
   )
   top = "{sounds}\nlanguage Old\n"
   phonology = reader.read(top).phonology
-  accepted = samples.short_spellings().filter(spelling => phonology.read_word(spelling) is not none)
-  expect accepted.has("*ˈt.a")
+  accepted = samples.short_spellings().filter(spelling => {
+    phonology.read_word(spelling) is some(word) and phonology.lost_stress(spelling, word) is none
+  })
+
+  expect accepted.has("*t.ˈa")
 
   text = top + accepted.map(spelling => "word {spelling} {spelling}\n").join("")
   expect vocabulary(text, :sequential) == OldSimulator.run(text)

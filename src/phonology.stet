@@ -1,8 +1,8 @@
 // The sounds that a history declares, and how words are spelled with them.
 import ./syllables { Divider, Form }
 
-// The syllable dot, and the signs for primary and secondary stress.
-const syllable_signs: List<Text> = [".", "ˈ", "ˌ"]
+const stress_signs: List<Text> = ["ˈ", "ˌ"]  // For primary and secondary stress.
+const syllable_signs: List<Text> = stress_signs + ["."]
 
 pub data Phonology {
   vowels: List<Text> = [],
@@ -66,6 +66,15 @@ pub fn Phonology.read_word(self, spelling: Str) -> List<Text>? {
   // A declared sound may itself begin with a star.
   begins_with_sound = @longest_sound_size(spelling) > 0
   @read(if begins_with_sound { spelling } else { spelling.trim_prefix("*") }, syllable_signs)
+}
+
+// Returns a stress sign that was dropped in reading `spelling` as `sounds`, though it's part of
+// some declared sound's name.
+pub fn Phonology.lost_stress(self, spelling: Str, sounds: [Text]) -> Text? {
+  stress_signs.first_where(sign => {
+    spelling.count(sign) > sounds.sum(sound => sound.count(sign))
+      and [@vowels[..], @consonants[..]].any(names => names.any(name => name.contains(sign)))
+  })
 }
 
 // Puts dots between the syllables. A syllable that would be misread, as t and h would be for th,

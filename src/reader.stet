@@ -98,6 +98,17 @@ fn find_dialect(history: History, name: Str) -> Size {
   history.find(name) else fail mistake("there's no dialect named '{name}' yet")
 }
 
+// Reads the spelling of a word or a loan.
+fn read_spelling(phonology: Phonology, spelling: Str) -> List<Text> {
+  sounds = phonology.read_word(spelling) else fail misspelled(spelling)
+  if phonology.lost_stress(spelling, sounds) is some(sign) {
+    reason = "this history writes stress as part of a sound"
+    fail mistake("'{spelling}' would lose a {sign}, but {reason}")
+  }
+
+  sounds
+}
+
 // Reads a line of the second part.
 fn record(edit history: History, names: Notation, keyword: Str, rest: [Str]) {
   if is_declaration(keyword) {
@@ -114,7 +125,7 @@ fn record(edit history: History, names: Notation, keyword: Str, rest: [Str]) {
         fail mistake("after the first century's line, use 'borrow'")
       }
 
-      sounds = names.phonology.read_word(spelling) else fail misspelled(spelling)
+      sounds = read_spelling(names.phonology, spelling)
       history.add_word(0, rest[1..].join(" "), sounds)
     }
     ("century", [number]) => {
@@ -132,7 +143,7 @@ fn record(edit history: History, names: Notation, keyword: Str, rest: [Str]) {
       history.add_change(find_dialect(history, dialect), change)
     }
     ("borrow", [dialect, spelling, _, ..]) => {
-      sounds = names.phonology.read_word(spelling) else fail misspelled(spelling)
+      sounds = read_spelling(names.phonology, spelling)
       history.add_word(find_dialect(history, dialect), rest[2..].join(" "), sounds)
     }
     ("split", [name, "from", parent]) => {
