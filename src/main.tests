@@ -684,3 +684,9 @@ test "a dictionary's stress is refused where stress is part of a sound" with sce
   message = "'ˈta.ta' would lose a ˈ, but this history writes stress as part of a sound"
   expect_mistake(input, 5, message)
 }
+
+test "a set that changes place is refused, with its line and its sounds" with scenarios {
+  (rule, set) = each((`{r l} {t k} > {t k} {r l}`, `{t k}`), (`{t k}{d g} > { d  g }`, `{d g}`))
+  message = "'{set}' changes place, but sets pair by position; write the change sound by sound"
+  expect_mistake("{with_classes}change Talu metathesis: {rule}\n", 10, message)
+}
