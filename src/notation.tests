@@ -58,13 +58,14 @@ fn Notation.read_rows(self, target: [Text], result: [Text]) -> Change {
 
 fn has_no_repeat(row: [Text]) -> Bool { Set.of(row).size == row.size }
 
-test "a change that reorders or drops classes is refused, or each class keeps its own sound" {
+test "a change that reorders or drops classes and sets is refused, or each keeps its own sound" {
   notation = two_of_each()
-  for target in rows_of(["V", "C", "Mixed", "Lone", "Twice"]).filter(row => has_no_repeat(row)) {
+  items: List<Text> = ["V", "C", "Mixed", "Lone", "Twice", `{r t}`, `{t r}`, `{a e}`, `{a a}`]
+  for target in rows_of(items).filter(row => has_no_repeat(row)) {
     for written in rows_of(target).filter(row => has_no_repeat(row)) {
       change = notation.read_rows(target, written) catch _ { continue }
       for at, name in written {
-        matched = notation.expand([name])
+        matched = notation.expand(name.trim_prefix("\{").trim_suffix("}").words().list())
         expect match change.outputs[at] {
           :sound(sound) => matched.all(own => own == sound)
           :paired(pairs) if target[at] == name => pairs.all((own, sound) => own == sound)
@@ -84,28 +85,57 @@ fn positions(row: [Text], name: Str) -> Set<Int> {
   found
 }
 
+fn changes_place(item: Str, target: [Text], written: [Text]) -> Bool {
+  (before, after) = (positions(target, item), positions(written, item))
+  not before.has_all(after) and not after.has_all(before)
+}
+
 // Returns what a change writes, or else why it's refused.
 fn Notation.outcome(self, target: [Text], result: [Text]) -> Text {
   "{@read_rows(target, result).outputs}" catch mistake { mistake.message }
 }
 
-test "just the classes that change place are refused, and any other reads as it does in braces" {
+test "just what changes place is refused, a class first, and any other class reads as in braces" {
   notation = two_of_each()
   class = each("V", "C", "Mixed", "Lone", "Twice")
   rows = rows_of([class, if class == "V" { "C" } else { "V" }, "\{{class}}", `{r t}`])
   for target in rows {
     for written in rows {
-      moved = ["V", "C", "Mixed"].filter(name => {
-        (before, after) = (positions(target, name), positions(written, name))
-        not before.has_all(after) and not after.has_all(before)
-      })
-
+      moved = ["V", "C", "Mixed"].filter(name => changes_place(name, target, written))
       outcome = notation.outcome(target, written)
-      if moved.is_empty() {
+      if not moved.is_empty() {
+        expect moved.any(name => outcome.starts_with("'{name}' changes place, but classes"))
+      } else if changes_place(`{r t}`, target, written) {
+        expect outcome.starts_with(`'{r t}' changes place, but sets`)
+      } else {
         braced = written.map(item => if item.starts_with("\{") { item } else { "\{{item}}" })
         expect outcome == notation.outcome(target, braced) and not outcome.contains("changes place")
+      }
+    }
+  }
+}
+
+test "a set counts if it has two sounds and no class, and is known by its sounds in order" {
+  notation = two_of_each()
+  (other, counts) = each(
+    (`{t r}`, true),
+    (`{r t t}`, true),
+    (`{r t a}`, true),
+    (`{e}`, false),
+    (`{e e}`, false),
+    (`{r Lone}`, false),
+    (`{r t V}`, false),
+  )
+  rows = rows_of([`{r t}`, other, "a"])
+  sets: List<Text> = if counts { [`{r t}`, other] } else { [`{r t}`] }
+  for target in rows {
+    for written in rows {
+      moved = sets.filter(set => changes_place(set, target, written))
+      outcome = notation.outcome(target, written)
+      if moved.is_empty() {
+        expect not outcome.contains("changes place")
       } else {
-        expect moved.any(name => outcome.starts_with("'{name}' changes place"))
+        expect moved.any(set => outcome.starts_with("'{set}' changes place, but sets"))
       }
     }
   }
