@@ -37,7 +37,8 @@
   just written, and fills each gap at most once.
 - A `#` or `.` before the `_` is where a word or a syllable starts, and one after it is where one ends.
 - A class that only repeats one sound, as in `class X = p p`, has one sound, so it may change place.
-  If several classes change place, the message names the first of them in the result.
+  If several classes change place, the message names the first of them in the result. It names a set
+  only if no class changes place, and then the first in the result, with single spaces.
 - A match that would leave the sounds as they are doesn't count as applying, and blocks nothing.
 - A word that's borrowed partway through a century gets only the changes written below it. In
   simultaneous mode, those apply at once to the form that it arrived with.

@@ -127,6 +127,10 @@ that looks as if it moves a class is a mistake, as `Liquid Stop > Stop Liquid` a
 doesn't. It goes for any class of two or more sounds, `V` and `C` included, but not for names inside
 braces. So `Liquid Stop > {Stop} {Liquid}` asks for the pairing by position.
 
+A set that changes place is a mistake by the same rule, as in `{r l} {t k} > {t k} {r l}` and
+`{t k} {d g} > {d g}`. A set counts if it lists no class, and two or more different sounds. Two sets are
+the same if they list the same sounds in the same order, so `{r l} > {l r}` is an ordinary pairing.
+
 ## What's proved, and what's tested
 The proofs cover what happens between reading a history and printing the answer, and one rule on
 spellings. They don't say that Python divides syllables correctly, or that a run finishes without a

@@ -45,8 +45,13 @@ fn spaced_out(text: Str) -> Text {
 // An edge before the _ is where a word or a syllable starts, and one after it is where one ends.
 type Side = before | after
 
-// One part of a row. It has a name if it's a sound or a class that isn't inside braces.
-data Item { context: Context, name: Text? = none }
+// What an item is known by, to tell whether it changes place.
+type Name =
+  | bare(Text)  // A sound or a class that isn't inside braces.
+  | set(Text)   // The sounds between braces, with a space between each two.
+
+// One part of a row. An edge has no name, and nor does a set that lists a class.
+data Item { context: Context, name: Name? = none }
 
 fn Notation.read_items(self, text: Str, side: Side) -> List<Item> {
   spaced = spaced_out(text)
@@ -64,10 +69,13 @@ fn Notation.read_items(self, text: Str, side: Side) -> List<Item> {
           fail Mistake { message: "there are no sounds between \{ and }" }
         }
 
-        items.push(Item { context: :one_of(@expand(tokens[at + 1..at + 1 + size])) })
+        members = tokens[at + 1..at + 1 + size]
+        lists_class = members.any(member => @class(member) is not none)
+        name: Name? = if lists_class { none } else { :set(members.join(" ")) }
+        items.push(Item { context: :one_of(@expand(members)), name })
         at += size + 1
       }
-      else => items.push(Item { context: :one_of(@expand([tokens[at]])), name: tokens[at] })
+      else => items.push(Item { context: :one_of(@expand([tokens[at]])), name: :bare(tokens[at]) })
     }
 
     at += 1
@@ -81,7 +89,7 @@ fn Notation.read_contexts(self, text: Str, side: Side) -> List<Context> {
 }
 
 // An item of a target or a result, where there are no edges.
-data Slot { sounds: List<Text>, name: Text? }
+data Slot { sounds: List<Text>, name: Name? }
 
 // Reads one side of the arrow.
 fn Notation.read_slots(self, text: Str) -> List<Slot> {
@@ -97,22 +105,35 @@ fn Notation.read_slots(self, text: Str) -> List<Slot> {
   })
 }
 
-// The classes of two or more sounds that `one` names at some position where `other` doesn't.
-fn unmatched_classes(one: [Slot], other: [Slot]) -> Set<Text> {
-  var classes = Set<Text>()
+// The classes and sets of two or more sounds that `one` has at some position where `other` doesn't.
+fn unmatched_names(one: [Slot], other: [Slot]) -> Set<Name> {
+  var names = Set<Name>()
   for at, slot in one {
     name = slot.name else continue
-    if other.get(at)?.name != name and Set.of(slot.sounds).size >= 2 { classes.add(name) }
+    if other.get(at)?.name != name and Set.of(slot.sounds).size >= 2 { names.add(name) }
   }
 
-  classes
+  names
 }
 
-// Such a class looks as if it moves its sound, as in "Liquid Stop > Stop Liquid", but it would pair
-// by position. For a class of one sound, those come to the same thing.
-fn moved_class(target: [Slot], written: [Slot]) -> Text? {
-  departed = unmatched_classes(target, written)
-  unmatched_classes(written, target).keys().first_where(class => departed.has(class))
+// A class or a set that changes place looks as if it moves its sound, as in
+// "Liquid Stop > Stop Liquid", but it would pair by position. If it has only one sound, those come
+// to the same thing.
+fn check_nothing_moves(target: [Slot], written: [Slot]) {
+  departed = unmatched_names(target, written)
+  moved = unmatched_names(written, target).keys().filter(name => departed.has(name))
+  reported = moved.first_where(name => name is :bare(_)) else moved.first() else return
+  message = match reported {
+    :bare(class) => {
+      advice = "to ask for that pairing, put it in braces after the >, as \{{class}}"
+      "'{class}' changes place, but classes pair by position; {advice}"
+    }
+    :set(sounds) => {
+      "'\{{sounds}}' changes place, but sets pair by position; write the change sound by sound"
+    }
+  }
+
+  fail Mistake { message }
 }
 
 fn output(sounds: [Text], target: [Text]?) -> Output {
@@ -139,10 +160,7 @@ pub fn Notation.read_change(self, name: Str, dialect: Str, century: Int, text: S
 
   target = @read_slots(left)
   written = @read_slots(right)
-  if moved_class(target, written) is some(class) {
-    advice = "to ask for that pairing, put it in braces after the >, as \{{class}}"
-    fail Mistake { message: "'{class}' changes place, but classes pair by position; {advice}" }
-  }
+  check_nothing_moves(target, written)
 
   var outputs = List<Output>()
   for at, slot in written {
