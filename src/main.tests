@@ -690,3 +690,22 @@ test "a set that changes place is refused, with its line and its sounds" with sc
   message = "'{set}' changes place, but sets pair by position; write the change sound by sound"
   expect_mistake("{with_classes}change Talu metathesis: {rule}\n", 10, message)
 }
+
+test "a sound that's declared too late for a class is refused" with scenarios {
+  input = """
+    vowels a
+    consonants t d
+    class Vowel = V
+    vowels e
+    language Talu
+    word ete summer
+    century 1
+    change Talu lenition: t > d / Vowel _ Vowel
+    """
+  expect_mistake(input, 4, "the class 'Vowel' has already used V; declare the sounds above it")
+}
+
+test "a sound that's declared too late for an onset is refused" with scenarios {
+  input = "vowels a\nconsonants t s r\nonsets tsr\nconsonants ts\nlanguage Talu\nword atsra star\n"
+  expect_mistake(input, 4, "the onset 'tsr' would be cut differently; declare the sounds above it")
+}
