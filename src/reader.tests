@@ -145,3 +145,66 @@ test "a word or a loan is refused just if it would lose a stress sign that some 
     }
   }
 }
+
+// The sounds that each class and onset stands for, by its name or spelling. An onset that can't be
+// cut is left out.
+fn meanings(lines: [Text]) -> Map<Text, List<Text>> {
+  var found = Map<Text, List<Text>>()
+  var names = Notation { phonology: Phonology {} }
+  for line in lines {
+    words = line.words().list()
+    match words[0] {
+      "vowels" => for sound in words[1..] { names.phonology.vowels.push(sound) }
+      "consonants" => for sound in words[1..] { names.phonology.consonants.push(sound) }
+      "class" => found[words[1]] = names.expand(words[3..])
+      else => for onset in words[1..] {
+        if names.phonology.read(onset) is some(sounds) { found[onset] = sounds }
+      }
+    }
+  }
+
+  found
+}
+
+const sound_lines: List<Text> = [
+  "vowels a",
+  "vowels e sr",
+  "consonants t s r k hw",
+  "consonants p ts",
+  "consonants kh",  // With this, khw can't be cut at all.
+]
+
+const other_lines: List<Text> = [
+  "class Vowel = V",
+  "class Mixed = a C",
+  "class Plain = a t",
+  "onsets tr tsr",
+  "onsets t-sr",
+  "onsets t-s-r",
+  "onsets khw",
+]
+
+// Tries every way to add up to `count` more lines below some that are accepted.
+fn try_lines_below(above: [Text], count: Size) {
+  if count == 0 { return }
+
+  for line in (sound_lines + other_lines).filter(line => not above.has(line)) {
+    lines = above + [line]
+    outcome = refusal(lines.join("\n"))
+    is_accepted = outcome.ends_with("the file ends with no language")
+    if sound_lines.has(line) {
+      if_first = meanings([line] + above)
+      altered = meanings(above).filter((name, sounds) => if_first.get(name) != sounds)
+      expect is_accepted == altered.is_empty()
+      expect is_accepted or altered.any((name, _) => {
+        outcome.starts_with("{lines.size}: ") and outcome.contains("'{name}'")
+      })
+    }
+
+    if is_accepted { try_lines_below(lines, count - 1) }
+  }
+}
+
+test "a line of sounds is refused just if a class or an onset would differ with that line first" {
+  try_lines_below([], 5)
+}
