@@ -21,6 +21,7 @@
 12. Syllables are divided by the usual rule, wherever the dots were typed.
 13. A sign in a spelling never adds a sound of its own to a word.
 14. A word never loses a stress sign as it's read, if its history writes that sign as part of a sound.
+15. No class or onset misses a sound for being written above that sound's line.
 
 ## Other rules that a user would notice
 - The "two histories" are the two runs of one history file.
@@ -39,6 +40,7 @@
 - A class that only repeats one sound, as in `class X = p p`, has one sound, so it may change place.
   If several classes change place, the message names the first of them in the result. It names a set
   only if no class changes place, and then the first in the result, with single spaces.
+- If a line of sounds comes too late for several classes or onsets, the message names the first.
 - A match that would leave the sounds as they are doesn't count as applying, and blocks nothing.
 - A word that's borrowed partway through a century gets only the changes written below it. In
   simultaneous mode, those apply at once to the form that it arrived with.

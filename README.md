@@ -99,6 +99,11 @@ with `#` is a comment. The first four kinds of line come before `language`, and 
 
 A spelling is cut into the longest sounds that fit, and a hyphen keeps two apart, as in `t-ʃa`.
 
+A class or an onset is made from the sounds declared above it. So a `vowels` line below a class that
+names `V` is a mistake, and so is a `consonants` line below one that names `C`. Either line is also a
+mistake if an onset above it would no longer be cut into the same sounds, as with `consonants ts`
+below `onsets tsr`.
+
 On a `word` or `borrow` line, a spelling may also have the signs that a dictionary prints: one `*` as
 its first character, and the syllable dot `.` and the stress signs `ˈ` (U+02C8) and `ˌ` (U+02CC)
 anywhere. They're dropped, so `*ˈlu.pe` is the same word as `lupe`. The program divides syllables

@@ -51,24 +51,46 @@ fn misspelled(spelling: Str) -> Mistake {
   mistake("'{spelling}' isn't made of the declared sounds")
 }
 
+// A class or an onset, which was worked out from the sounds that were declared above it.
+type Dependent = class(name: Text, members: List<Text>) | onset(spelling: Text, cluster: List<Text>)
+
+// `phonology` has just had a line of sounds added to the class `grown`, which is V or C.
+fn Dependent.check_unaffected(self, phonology: Phonology, grown: Str) {
+  advice = "declare the sounds above it"
+  match self {
+    :class(name, members) => if members.has(grown) {
+      fail mistake("the class '{name}' has already used {grown}; {advice}")
+    }
+    :onset(spelling, cluster) => if phonology.read(spelling) != cluster {
+      fail mistake("the onset '{spelling}' would be cut differently; {advice}")
+    }
+  }
+}
+
 // Reads a line of the first part. That ends with the language's line, which starts the history.
-fn declare(edit names: Notation, keyword: Str, rest: [Str]) -> History? {
+fn declare(
+  edit names: Notation,
+  edit dependents: List<Dependent>,
+  keyword: Str,
+  rest: [Str],
+) -> History? {
   match (keyword, rest) {
-    ("vowels" | "consonants", [_, ..]) => for sound in rest {
-      check_new_name(names, sound)
-      edit sounds = if keyword == "vowels" {
-        names.phonology.vowels
-      } else {
-        names.phonology.consonants
+    ("vowels" | "consonants", [_, ..]) => {
+      grown = if keyword == "vowels" { "V" } else { "C" }
+      for sound in rest {
+        check_new_name(names, sound)
+        edit sounds = if grown == "V" { names.phonology.vowels } else { names.phonology.consonants }
+        sounds.push(sound)
       }
 
-      sounds.push(sound)
+      for dependent in dependents { dependent.check_unaffected(names.phonology, grown) }
     }
     ("class", [name, "=", _, ..]) => {
       check_new_name(names, name)
       sounds = names.expand(rest[2..])
       if sounds.is_empty() { fail mistake("'{name}' has no sounds") }
       names.classes[name] = sounds
+      dependents.push(:class(name, rest[2..].map(member => "{member}")))
     }
     ("onsets", [_, ..]) => for spelling in rest {
       cluster = names.phonology.read(spelling) else fail misspelled(spelling)
@@ -77,6 +99,7 @@ fn declare(edit names: Notation, keyword: Str, rest: [Str]) -> History? {
       }
 
       names.phonology.onsets.push(cluster)
+      dependents.push(:onset(spelling, cluster))
     }
     ("language", [name]) => {
       if names.phonology.vowels.is_empty() or names.phonology.consonants.is_empty() {
@@ -156,6 +179,7 @@ fn record(edit history: History, names: Notation, keyword: Str, rest: [Str]) {
 
 pub fn read(text: Str) -> History {
   var names = Notation { phonology: Phonology {} }, started: History? = none
+  var dependents = List<Dependent>()
   lines = text.lines()  // This drops one byte-order mark, as the old module does.
   for index, line in lines {
     {
@@ -173,7 +197,7 @@ pub fn read(text: Str) -> History {
       if edit started is some(history) {
         record(edit history, names, keyword, words[1..])
       } else {
-        started = declare(edit names, keyword, words[1..])
+        started = declare(edit names, edit dependents, keyword, words[1..])
       }
     } catch e {
       fail BadHistory { line: index + 1, message: e.message }
