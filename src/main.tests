@@ -709,3 +709,8 @@ test "a sound that's declared too late for an onset is refused" with scenarios {
   input = "vowels a\nconsonants t s r\nonsets tsr\nconsonants ts\nlanguage Talu\nword atsra star\n"
   expect_mistake(input, 4, "the onset 'tsr' would be cut differently; declare the sounds above it")
 }
+
+test "a change that looks past the word's edge is refused" with scenarios {
+  input = "{few_sounds}word tate father\ncentury 1\nchange Talu elision: e > 0 / _ # V\n"
+  expect_mistake(input, 6, "the environment looks past a #, but a change sees only one word")
+}
