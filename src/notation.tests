@@ -1,3 +1,4 @@
+import ./old_simulator { OldSimulator }
 import ./samples
 
 fn refusal(text: Str) -> Text {
@@ -137,6 +138,26 @@ test "a set counts if it has two sounds and no class, and is known by its sounds
       } else {
         expect moved.any(set => outcome.starts_with("'{set}' changes place, but sets"))
       }
+    }
+  }
+}
+
+// Whether the old module applies the change to some word, leaving syllables aside. These words have
+// an a with every number of t's, up to three, on each side.
+fn fits_some_word(rule: Str) -> Bool {
+  words = List.filled_by(16, at => "word {"t".repeat(at / 4)}a{"t".repeat(at % 4)} gloss\n")
+  history = "{samples.declarations}{words.join("")}change Old name: {rule.replace(".", "")}"
+  OldSimulator.run(history).any(word => not word.sounds.has("a"))
+}
+
+test "an environment is refused just if its word edges keep it from fitting any word" {
+  message = "the environment looks past a #, but a change sees only one word"
+  var sides = rows_of(["#", ".", each("t", "C", `{t r}`)])
+  sides.push([])
+  for before in sides {
+    for after in sides {
+      rule = "a > e / {before.join(" ")} _ {after.join(" ")}"
+      expect refusal(rule) == if fits_some_word(rule) { "accepted" } else { message }
     }
   }
 }
