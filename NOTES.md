@@ -46,7 +46,6 @@
   simultaneous mode, those apply at once to the form that it arrived with.
 - A split doesn't end a century. In simultaneous mode, the parent's changes above the split and the
   new dialect's changes below it apply at once.
-- A word that loses all its sounds stays in the vocabulary, as `∅`.
 - A syllable that would be misread is printed with hyphens, as in `t-ʃ-a`.
 - The signs in a word's or a loan's spelling are one `*` as its first character, and any `.`, `ˈ` or
   `ˌ`. Reading from the left, one is skipped wherever no declared sound fits.

@@ -124,7 +124,11 @@ A change is `TARGET > RESULT / BEFORE _ AFTER`, and the part from the `/` on is 
 is a row of sounds, classes and sets such as `{p t k}`, with spaces between them. `0` or `∅` is an
 empty target or result. In the environment, `#` is a word's edge and `.` is a syllable's. A class or
 a set in the result pairs up, sound by sound, with the one at the same position in the target, as in
-`{p t k} > {b d g} / V _ V`.
+`{p t k} > {b d g} / V _ V`. A word that loses all its sounds stays, as `∅`, and an insertion such as
+`0 > h / # _` may bring it back.
+
+A change sees only one word. So it's a mistake to put a sound, a class or a set on the far side of a `#`
+from the `_`, as in `_ # V` or `V # t _`. Another edge may stand there, as in `_ # .`.
 
 A class or a set never moves a sound, so write metathesis sound by sound, as in `l t > t l`. A change
 that looks as if it moves a class is a mistake, as `Liquid Stop > Stop Liquid` and

@@ -112,6 +112,19 @@ pub proof fn only_sounds_matter(change: Change, one: Form, other: Form, start: I
   claim change.applies_at(one, start) == change.applies_at(other, start)
 }
 
+// Whether its environment asks for a sound before the word's start, or after its end.
+pub fn Change.looks_past_edge(self) -> Bool {
+  // Such a change could never apply, so refusing it loses none that works.
+  claim if result {
+    every form: Form, start: Int { not @applies_at(form, start) }
+  }
+
+  outside_before = @before[..@before.find_last_where(context => context is :word_start) else 0]
+  outside_after = @after[(@after.find_where(context => context is :word_end) else @after.size)..]
+  outside_before.any(context => context is :one_of(_))
+    or outside_after.any(context => context is :one_of(_))
+}
+
 fn fits(contexts: [Context], form: Form, start: Size) -> Bool {
   claim result == are_at(contexts, form, start)
 

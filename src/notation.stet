@@ -169,7 +169,7 @@ pub fn Notation.read_change(self, name: Str, dialect: Str, century: Int, text: S
 
   if target.is_empty() and outputs.is_empty() { fail Mistake { message: "0 > 0 changes nothing" } }
 
-  Change {
+  change = Change {
     name,
     dialect,
     century,
@@ -178,4 +178,10 @@ pub fn Notation.read_change(self, name: Str, dialect: Str, century: Int, text: S
     before: @read_contexts(before, :before),
     after: @read_contexts(after, :after),
   }
+
+  if change.looks_past_edge() {
+    fail Mistake { message: "the environment looks past a #, but a change sees only one word" }
+  }
+
+  change
 }
