@@ -195,9 +195,9 @@ test "an overlap is printed beside the same change's loss" with scenarios {
   })
 }
 
-fn too_long(gloss: Str, century: Int, mode: Mode) -> CommandResult {
+fn too_long(gloss: Str, century: Int, mode: Mode, task: Str = "compare") -> CommandResult {
   stderr = "soundstep: in century {century} of {mode.name} mode, '{gloss}' in Talu has more than "
-    + "1,000 sounds, which is too many to compare\n"
+    + "1,000 sounds, which is too many to {task}\n"
   CommandResult { exit_code: 1, stderr }
 }
 
@@ -713,4 +713,18 @@ test "a sound that's declared too late for an onset is refused" with scenarios {
 test "a change that looks past the word's edge is refused" with scenarios {
   input = "{few_sounds}word tate father\ncentury 1\nchange Talu elision: e > 0 / _ # V\n"
   expect_mistake(input, 6, "the environment looks past a #, but a change sees only one word")
+}
+
+test "--words refuses a word that keeps doubling in the chosen mode" with scenarios {
+  top = "{few_sounds}word sa sun\nword ata father\n"
+  doubling = "change Talu gemination: t > t t\n"
+  undone = top + for_centuries(20, "{doubling}change Talu degemination: t t > t\n")
+  with_tool(() => {
+    expect run_command("--words simultaneous", input: undone)
+      == too_long("father", 10, :simultaneous, "list")
+    expect run_command("--words sequential", input: undone)
+      == CommandResult { stdout: "Talu  sa    sun\nTalu  a.ta  father\n" }
+    expect run_command("--words sequential", input: top + for_centuries(1, doubling.repeat(40)))
+      == too_long("father", 1, :sequential, "list")
+  })
 }
