@@ -1,5 +1,5 @@
 #!/usr/bin/env python3
-"""Checks that the built program refuses to compare just the histories in which a word gets too long."""
+"""Checks that the built program refuses to compare or list just the histories in which a word gets too long."""
 
 import collections
 import itertools
@@ -10,7 +10,8 @@ import subprocess
 import sys
 
 sys.dont_write_bytecode = True
-from whole_report import at_once, check, langsim, read
+from same_as_old import vocabulary
+from whole_report import at_once, check, langsim, read, spell
 
 LIMIT = 1000
 TOP = ["vowels a e", "consonants t r s", "language D0"]
@@ -24,32 +25,43 @@ def refusal(history, *options):
     return re.search(r"century (\S+) of (\w+) mode, '(.*)' in (\w+)", run.stderr).groups()
 
 
-def first_excess(word, mode):
-    """Returns the century in which a word first passes the limit, or None."""
+def follow(word, mode):
+    """Returns the century in which a word first passes the limit, or None, and its sounds by then."""
     sounds = list(word.sounds)
     for century, changes in itertools.groupby(word.changes, lambda change: change.century):
         if mode == "sequential":
             for change in changes:
                 change.rewrite(sounds)
                 if len(sounds) > LIMIT:
-                    return century
+                    return century, sounds
         else:
             sounds, _ = at_once(changes, sounds)
             if len(sounds) > LIMIT:
-                return century
-    return None
+                return century, sounds
+    return None, sounds
+
+
+def check_listed_or_refused(history, mode):
+    """Returns what a refusal would say of each word that gets too long in this mode."""
+    phonology = langsim.run("\n".join(TOP)).phonology
+    words, _ = read(history, phonology)
+    rows, excesses = [], []
+    for dialect in words:
+        for word in words[dialect]:
+            century, sounds = follow(word, mode)
+            rows.append([dialect, spell(phonology, sounds), word.gloss])
+            if century is not None:
+                excesses.append((str(century), mode, word.gloss, dialect))
+    if excesses:
+        assert refusal(history, "--words", mode) == excesses[0], (excesses, history)
+    else:
+        assert vocabulary(history, mode) == rows, (mode, history)
+    return excesses
 
 
 def check_whole_or_refused(history):
-    """Returns the mode that was refused, or "whole"."""
-    words, _ = read(history, langsim.run("\n".join(TOP)).phonology)
-    excesses = {
-        (str(century), mode, word.gloss, dialect)
-        for dialect in words
-        for word in words[dialect]
-        for mode in ["sequential", "simultaneous"]
-        if (century := first_excess(word, mode)) is not None
-    }
+    """Returns the mode for which the comparison was refused, or "whole"."""
+    excesses = check_listed_or_refused(history, "sequential") + check_listed_or_refused(history, "simultaneous")
     if not excesses:
         check(history)
         return "whole"
@@ -84,16 +96,20 @@ def history_near_limit(seed):
     return "\n".join(lines) + "\n"
 
 
+def check_refused_at_once(history, mode, gloss):
+    assert refusal(history) == refusal(history, "--words", mode) == ("1", mode, gloss, "D0")
+
+
 def check_sudden_growth():
     """One change would make 500,000 sounds, which it would take minutes to divide into syllables."""
     start = "\n".join(TOP) + f"\nword a{'t' * 500}a cluster\ncentury 1\n"
     growth = f"change D0 growth: 0 > {'s ' * 1000} / t _"
-    assert refusal(start + growth) == ("1", "sequential", "cluster", "D0")
-    assert refusal(start + "change D0 blocker: t > r\n" + growth) == ("1", "simultaneous", "cluster", "D0")
+    check_refused_at_once(start + growth, "sequential", "cluster")
+    check_refused_at_once(start + "change D0 blocker: t > r\n" + growth, "simultaneous", "cluster")
 
     # Here the word would be divided again after each of the turn's rewrites.
     start = "\n".join(TOP) + f"\nword {'ta' * 500} syllables\ncentury 1\n"
-    assert refusal(start + f"change D0 growth: a > {'e ' * 1000} / _ .") == ("1", "sequential", "syllables", "D0")
+    check_refused_at_once(start + f"change D0 growth: a > {'e ' * 1000} / _ .", "sequential", "syllables")
 
 
 if __name__ == "__main__":
