@@ -11,8 +11,8 @@
    that separates is left out.
 6. Wherever a word separates, I'm told which change enabled, blocked or overlapped which.
 7. A loan's first row names the dialect that borrowed it.
-8. A comparison or a trace is printed whole or refused: no word is cut short or left out to fit the
-   limit.
+8. A comparison, a trace or a vocabulary is printed whole or refused: no word is cut short or left
+   out to fit the limit.
 9. A trace agrees with the other outputs: every century ends in the comparison's forms, and each
    column ends in the form that `--words` lists.
 10. Every reason in a trace is true, and none is left out.
@@ -65,11 +65,13 @@
 - A change that only applies to a doubled sound's copy was enabled. With `a > a a`, `a > t / _ a` and
   `a > e` on `a`, the first enables the third, and the second blocks it.
 - A word that's typed with more than 1,000 sounds is refused if the first change that reaches it
-  leaves it too long, even by not applying. It's compared or traced if no change reaches it.
+  leaves it too long, even by not applying. `--words simultaneous` goes by the end of that change's
+  century. The word is compared, traced or listed if no change reaches it.
 - A trace's simultaneous column may show more than 1,000 sounds partway through a century, since the
   limit is for the century's end. Those partway forms count for reasons, like any other in the column.
 - If several words get too long, the message names the first by dialect and then by word, with its
   dialect. It gives the mode in which that word got too long first, and sequential in a tie.
+  For `--words`, only the chosen mode counts.
 - `--trace` takes the gloss as it's printed, with one space between its words. A `--dialect` that the
   history doesn't have matches no lineage.
 - Wrong options are reported before a mistake in the history, and that before a gloss with no match.

@@ -40,7 +40,7 @@ rewrote some of the same stretch again.
 The comparison refuses a history in which any word has more than 1,000 sounds at the end of a change's
 turn in sequential mode, or after a century's changes in simultaneous mode. It then prints only a
 message with the word's gloss, the century and the mode. A trace does the same, for the words that it
-traces. `--words` has no limit.
+traces, and so does `--words`, for the chosen mode only.
 
 The exit code is 0 whether or not the runs separate, 1 for a mistake in the history or a word that's
 too long, 2 for a wrong option, unreadable input or a trace that matches no word, and 3 if the output

@@ -10,7 +10,7 @@ import ./sequential
 import ./simultaneous
 import ./vocabulary
 
-const max_compared_sounds = 1000  // This is for one word. --words has no limit.
+const max_sounds = 1000  // This is for one word.
 
 // Runs a language's history with its sound changes applied in sequence and simultaneously.
 data Options {
@@ -34,9 +34,17 @@ fn read_input(file: cli.File?) -> List<u8> {
 }
 
 fn lineages_within_limit(history: History, selection: Selection) -> List<Lineage> {
-  lineage.trace_all(history, max_compared_sounds, selection) catch e {
-    fail Failure.bad_history(report.too_long(history, e, max_compared_sounds))
+  lineage.trace_all(history, max_sounds, selection) catch e {
+    fail Failure.bad_history(report.too_long(history, e, max_sounds, "compare"))
   }
+}
+
+fn list_words(history: History, mode: Mode) -> Text {
+  forms = vocabulary.final_forms(history, mode, max_sounds) catch e {
+    fail Failure.bad_history(report.too_long(history, e, max_sounds, "list"))
+  }
+
+  report.vocabulary(history, forms)
 }
 
 fn trace_gloss(history: History, gloss: Str, dialect: Text?) -> Text {
@@ -54,7 +62,7 @@ fn run(options: Options) {
   text = bytes.utf8() else fail Failure.read_failed("the history isn't UTF-8 text")
   history = reader.read(text) catch e { fail Failure.bad_history("line {e.line}: {e.message}") }
   output = if options.words is some(mode) {
-    report.vocabulary(history, vocabulary.final_forms(history, mode))
+    list_words(history, mode)
   } else if options.gloss is some(gloss) {
     trace_gloss(history, gloss, options.dialect)
   } else {

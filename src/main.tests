@@ -195,9 +195,9 @@ test "an overlap is printed beside the same change's loss" with scenarios {
   })
 }
 
-fn too_long(gloss: Str, century: Int, mode: Mode, task: Str = "compare") -> CommandResult {
+fn too_long(gloss: Str, century: Int, mode: Mode, verb: Str = "compare") -> CommandResult {
   stderr = "soundstep: in century {century} of {mode.name} mode, '{gloss}' in Talu has more than "
-    + "1,000 sounds, which is too many to {task}\n"
+    + "1,000 sounds, which is too many to {verb}\n"
   CommandResult { exit_code: 1, stderr }
 }
 
@@ -218,7 +218,7 @@ test "the comparison refuses a word that keeps doubling in either mode" with sce
   })
 }
 
-test "1,000 sounds can be compared, and one more can only be listed" with scenarios {
+test "1,000 sounds can be compared or listed, and one more can't" with scenarios {
   thousand =
     "{few_sounds}word t hush\n" + for_centuries(3, "change Talu tenfold: t > t t t t t t t t t t\n")
   one_more = "{thousand}century 4\nchange Talu paragoge: 0 > e / _ #\n"
@@ -227,8 +227,12 @@ test "1,000 sounds can be compared, and one more can only be listed" with scenar
     expect run_command("", input: thousand)
       == CommandResult { stdout: "The two histories never separate.\n" }
     expect run_command("", input: shrunk) == too_long("hush", 4, :sequential)
-    expect run_command("--words {each(Mode.all).name}", input: one_more)
-      == CommandResult { stdout: "Talu  {"t".repeat(1000)}e  hush\n" }
+
+    mode = each(Mode.all)
+    expect run_command("--words {mode.name}", input: thousand)
+      == CommandResult { stdout: "Talu  {"t".repeat(1000)}  hush\n" }
+    expect run_command("--words {mode.name}", input: each(one_more, shrunk))
+      == too_long("hush", 4, mode, "list")
   })
 }
 

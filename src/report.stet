@@ -189,10 +189,10 @@ pub fn no_match(gloss: Str, dialect: Text?) -> Text {
   "no word{place} has the gloss '{gloss}'"
 }
 
-// Says why there's no comparison or trace.
-pub fn too_long(history: History, found: TooLong, limit: Int) -> Text {
+// Says why there's no comparison, trace or vocabulary. `verb` is what couldn't be done.
+pub fn too_long(history: History, found: TooLong, limit: Int, verb: Str) -> Text {
   dialect = history.dialects[found.dialect]
   "in century {found.century} of {found.mode.name} mode, "
     + "'{dialect.words[found.word].gloss}' in {dialect.name} "
-    + "has more than {limit.with_commas()} sounds, which is too many to compare"
+    + "has more than {limit.with_commas()} sounds, which is too many to {verb}"
 }

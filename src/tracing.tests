@@ -12,7 +12,7 @@ test "each century ends in the comparison's forms, and each column in the listed
   mode: Mode,
 ) {
   history = reader.read(samples.history(events))
-  listed = vocabulary.final_forms(history, mode)
+  listed = vocabulary.final_forms(history, mode, no_limit)
   for compared in lineage.trace_all(history, no_limit) {
     dialect = history.dialects[compared.dialect]
     traced = follow(history.phonology.divider(), dialect, compared.word)

@@ -3,6 +3,6 @@ import ./samples { Events, no_limit }
 
 test "each word ends as its lineage does" (events: Events, mode: Mode) {
   history = reader.read(samples.history(events))
-  expect final_forms(history, mode).flat_map(forms => forms)
+  expect final_forms(history, mode, no_limit).flat_map(forms => forms)
     == lineage.trace_all(history, no_limit).map(traced => copy traced.latest(mode))
 }
