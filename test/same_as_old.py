@@ -40,10 +40,10 @@ def random_rule(rng):
         f"{{{vowel()} {vowel()}}} > 0", "Nasal > ∅", f"V V > {vowel()}", f"{vowel()} > {vowel()} {consonant()}",
         f"Stop {consonant()} > Voiced", "{a e i} > {e i a}", "0 > ə",
     ])
-    sides = ["V", "C", "#", ".", "Stop", vowel(), "V C", "C .", ". C", "C #", "# C"]
+    sides = ["V", "C", "#", ".", "Stop", vowel(), "V C", "C .", ". C"]
     if rewrite != "0 > ə":
         sides += [""] * 4
-    return f"{rewrite} / {rng.choice(sides)} _ {rng.choice(sides)}"
+    return f"{rewrite} / {rng.choice(sides + ['# C'])} _ {rng.choice(sides + ['C #'])}"
 
 
 def random_history(seed, words, centuries):
