@@ -10,7 +10,7 @@ import re
 import sys
 
 sys.dont_write_bytecode = True
-from long_words import first_excess, history_near_limit, refusal
+from long_words import follow, history_near_limit, refusal
 from same_as_old import langsim, random_history, run_program, vocabulary
 from whole_report import (
     Lineage, at_once, branching_history, crowded_history, in_turn, overlaps, printed_lines, read, spell, true_marks,
@@ -109,7 +109,7 @@ def check_trace(history, phonology, gloss, dialect=None):
     traced = [(name, word) for name in words for word in words[name] if word.gloss == gloss and dialect in (None, name)]
     options = ["--trace", gloss] + (["--dialect", dialect] if dialect else [])
     for name, word in traced:
-        if excesses := [(century, mode) for mode in MODES if (century := first_excess(word, mode)) is not None]:
+        if excesses := [(century, mode) for mode in MODES if (century := follow(word, mode)[0]) is not None]:
             century, mode = min(excesses)
             assert refusal(history, *options) == (str(century), mode, gloss, name), history
             return "refused"
