@@ -732,3 +732,32 @@ test "--words refuses a word that keeps doubling in the chosen mode" with scenar
       == too_long("father", 1, :sequential, "list")
   })
 }
+
+test "a history that only comes close to each slip is accepted" with scenarios {
+  input = """
+    vowels a e ˈa ə
+    class Vowel = V
+    consonants t k d r l s
+    class Stop = t k
+    onsets t-sr
+    consonants ts
+    language Talu
+    word ˌka.tˈa.ta father
+    word ˈal.te high
+    word et-sre river
+    century 1
+    change Talu lenition: t > d / Vowel _ Vowel
+    change Talu reduction: a > ə
+    change Talu exchange: \{r l} \{t k} > \{l r} \{t k}
+    change Talu apocope: e > 0 / Stop _ # .
+    """
+  stdout = """
+    Talu  kə.dˈa.də  father
+    Talu  ˈart       high
+    Talu  e.t-s-r-e  river
+
+    """
+  with_tool(() => {
+    expect run_command("--words sequential", input: input) == CommandResult { stdout }
+  })
+}
