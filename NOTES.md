@@ -48,7 +48,7 @@
   new dialect's changes below it apply at once.
 - A syllable that would be misread is printed with hyphens, as in `t-ʃ-a`.
 - The signs in a word's or a loan's spelling are one `*` as its first character, and any `.`, `ˈ` or
-  `ˌ`. Reading from the left, one is skipped wherever no declared sound fits.
+  `ˌ`. Reading from the left, one is skipped wherever no declared sound fits, unless rule 14 refuses it.
 - No sound reaches across a sign. So `a.ː` is a mistake if only `a` and `aː` are declared.
 - A hyphen needs a sound on each side, though signs may come between. So `lu-ˈpe` is accepted, and
   `*-pe` and `lu-.-pe` are mistakes.

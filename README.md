@@ -113,7 +113,7 @@ a stray hyphen or a `*` further in. A gloss keeps its signs.
 So that every word still matches the old module, there are two exceptions:
 - A sign keeps two sounds apart, as a hyphen does. With `t`, `h` and `th` declared, `at.ha` has `t` and
   `h`, while `a.tha` and `atha` have `th`.
-- A declared sound is read as that sound, even if its name has a `*`, `ˈ` or `ˌ` in it. If `ˈa` is a
+- A declared sound may have a `*`, `ˈ` or `ˌ` in its name, and is read as that sound. If `ˈa` is a
   vowel, `tˈa` has that vowel.
 
 If any declared sound has `ˈ` in its name, the history writes stress as part of a sound, and a spelling
@@ -160,10 +160,12 @@ crash. A *lineage* is one word of one dialect, followed through both modes.
 - **The limit on length.** A word that's compared is within the limit after each change in sequential
   mode, and after each century's changes in simultaneous mode. A comparison is refused only if a word
   does get too long, and the refusal has the first century in which that word did, and the mode.
-- **`--words`** takes every word through its own changes by the chosen mode's rules, and never runs the
-  other mode.
+- **`--words`** never runs the other mode. Unless it's refused, it takes every word through its own
+  changes by the chosen mode's rules, and within that mode's limit on length. It's refused only if a
+  word does get too long in that mode, and the refusal has the first century in which that word did.
 - **Matching.** A change applies just where the word has its target, with its environment on either
   side, unless the sounds would stay as they are. It writes its result's sounds, or their partners.
+  A change that's found to look past a word's edge could never apply to any word.
 - **Simultaneous mode** only chooses rewrites that apply to the word as the century found it, and never
   two that share a sound or a gap. It passes one over only for an overlapping one from an earlier
   change, or from further left in the same change. Each chosen rewrite is made once, in its place,
@@ -201,10 +203,14 @@ crash. A *lineage* is one word of one dialect, followed through both modes.
   Which words a gloss and a dialect pick out, and that only those can be refused. Grouping a trace's
   rows by century, and printing them with their names, notes and marks. test/whole_trace.py compares
   every printed line with a model's, on random histories.
-- That a class that changes place is refused, on every arrangement of a few classes and sets, up to
-  three a side. That a loan's first row prints the name that was kept with it.
+- That a class or a set that changes place is refused, on every arrangement of a few classes and sets,
+  up to three a side. That a loan's first row prints the name that was kept with it.
+- That lost stress, a sound that's declared too late and a change that looks past a word's edge are
+  refused, and that what only resembles them is accepted. The tests try spellings of up to four
+  characters, every order of up to five of a dozen declarations, and environments of up to three items
+  a side.
 - That the limit is 1,000, what the refusal prints, and that it's prompt. test/long_words.py tries
-  random histories on both sides of the limit.
+  random histories on both sides of the limit, in the comparison and with `--words`.
 - The marks. On generated changes, and in the reports of random histories, each mark has to be true:
   its cause made that rewrite, and the other change then lost a place, or gained or kept one and
   applied there. Every separation has to have a mark. Every loss, enabling and overlap has to be
