@@ -761,3 +761,141 @@ test "a history that only comes close to each slip is accepted" with scenarios {
     expect run_command("--words sequential", input: input) == CommandResult { stdout }
   })
 }
+
+test "the earliest separation comes first, even before century 0 and if it heals" with scenarios {
+  events = """
+    word ade salt
+    word epapa river
+    century -2
+    change Talu harmony: a > e / e C _
+    century 0
+    change Talu apocope: e > 0 / d _ #
+    change Talu devoicing: d > t / _ #
+    century 3
+    change Talu raising: a > e / _ #
+    """
+  stdout = """
+    The two histories separate in century -2, at e.pa.pa 'river' in Talu.
+    Lineages that diverge: 2 of 2.
+
+    e.pa.pa 'river' in Talu
+      century  dialect  sequential         simultaneous
+      start    Talu     e.pa.pa            e.pa.pa
+      -2       Talu     e.pe.pe (harmony)  e.pe.pa (harmony)  <- separate
+        * harmony enabled itself: e.pa.pa > e.pe.pa
+      3        Talu     e.pe.pe            e.pe.pe (raising)  <- rejoin
+
+    a.de 'salt' in Talu
+      century  dialect  sequential               simultaneous
+      start    Talu     a.de                     a.de
+      0        Talu     at (apocope, devoicing)  ad (apocope)  <- separate
+        * apocope enabled devoicing: a.de > ad
+
+    """
+  with_tool(() => {
+    expect run_command("", input: trace_top + events) == CommandResult { stdout }
+  })
+}
+
+test "simultaneous changes swap sounds and compete for places, and a lost word can come back"
+    with scenarios {
+  events = """
+    word pate swap
+    word ooo three
+    word sta stand
+    word i go
+    century 1
+    change Talu raising: a > e
+    change Talu lowering: e > a
+    change Talu merger: o o > i
+    change Talu prothesis: 0 > e / # _ s
+    change Talu rival: 0 > i / # _ s
+    change Talu loss: i > 0
+    split Coast from Talu
+    century 2
+    change Coast filling: 0 > h / # _ #
+    """
+  stdout = """
+    Talu   pe.ta  swap
+    Talu   i.o    three
+    Talu   es.te  stand
+    Talu   ∅      go
+    Coast  pe.ta  swap
+    Coast  i.o    three
+    Coast  es.te  stand
+    Coast  h      go
+
+    """
+  with_tool(() => {
+    expect run_command("--words simultaneous", input: trace_top + events)
+      == CommandResult { stdout }
+  })
+}
+
+test "a sign keeps two sounds apart, as a hyphen does" with scenarios {
+  input = """
+    vowels a
+    consonants t h th s
+    language Talu
+    word atha one
+    word at.ha two
+    word atˈha three
+    word t-ha four
+    century 1
+    change Talu assibilation: th > s
+    """
+  stdout = """
+    Talu  a.sa   one
+    Talu  at.ha  two
+    Talu  at.ha  three
+    Talu  t-h-a  four
+
+    """
+  with_tool(() => {
+    expect run_command("--words sequential", input: input) == CommandResult { stdout }
+  })
+}
+
+test "a gloss that begins with a hyphen is traced, from a file as Windows saves it" with scenarios {
+  events = "word ate -ness\ncentury 1\nchange Talu lenition: t > d / V _ V\n"
+  saved = "\u{feff}# A suffix.\n{few_sounds}\n{events}".replace("\n", "\r\n")
+  stdout = """
+    a.te '-ness' in Talu
+      century  dialect  change    sequential  simultaneous
+      start    Talu               a.te        a.te
+      1        Talu     lenition  a.de        a.de
+
+    """
+  with_tool(() => {
+    scenarios.write_file("talu.history", saved)
+    expect run_command("talu.history --trace=-ness") == CommandResult { stdout }
+  })
+}
+
+test "a word that's typed too long has until the first turn's end, or its century's"
+    with scenarios {
+  events = """
+    word {"t".repeat(1000)}e hush
+    century 1
+    change Talu raising: a > e
+    change Talu apocope: e > 0 / _ #
+    """
+  with_tool(() => {
+    expect run_command("--words simultaneous", input: few_sounds + events)
+      == CommandResult { stdout: "Talu  {"t".repeat(1000)}  hush\n" }
+    expect run_command("--words sequential", input: few_sounds + events)
+      == too_long("hush", 1, :sequential, "list")
+  })
+}
+
+test "the refusal names the first word, and the mode in which it got too long first"
+    with scenarios {
+  // 'hum' is too long in century 1. 'hush' is in century 4 at once, and in century 5 in turn.
+  undone = "change Talu tenfold: t >{" t".repeat(10)}\nchange Talu undoing:{" t".repeat(10)} > t\n"
+  events = "word t hush\nword d hum\n"
+    + for_centuries(4, undone + "change Talu humming: d >{" d".repeat(10)}\n".repeat(4))
+    + "century 5\nchange Talu growth: t >{" t".repeat(1001)}\n"
+  with_tool(() => {
+    expect run_command("", input: few_sounds + events) == too_long("hush", 4, :simultaneous)
+  })
+}
