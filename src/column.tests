@@ -1,4 +1,4 @@
-import ./lineage { Mode }
+import ./mode { Mode }
 import ./samples
 
 fn shown(mode: Mode, word: Str, rules: [Str]) -> List<Text> {

@@ -1,26 +1,10 @@
 // Follows each word through its history in both modes, and finds where the two separate.
 import ./change { Change }
 import ./history { Dialect, History }
-import ./sequential { Step }
-import ./simultaneous { Choice }
+import ./mode { Mode, Outcome, TooLong }
 import ./syllables { Divider, Form }
 
-pub type Mode = sequential | simultaneous
-
-// A word that can't be compared, and the century in which it first passed the limit in that mode.
-// `dialect` and `word` are positions in the history.
-pub data TooLong { dialect: Size, word: Size, century: Int, mode: Mode }
-
-// What one mode made of a word in one century, and the names of the changes that applied.
-pub data Outcome { form: Form, applied: List<Text> }
-
-pub data Stage {
-  century: Int,
-  sequential: Outcome,
-  simultaneous: Outcome,
-  steps: ProofOnly<List<Step>>,      // The rewrites that sequential mode made.
-  choices: ProofOnly<List<Choice>>,  // Those that simultaneous mode made.
-}
+pub data Stage { century: Int, sequential: Outcome, simultaneous: Outcome }
 
 pub fn Stage.differs(self) -> Bool {
   spec one = @sequential.form.sounds
@@ -42,47 +26,41 @@ spec fn form_after(start: Form, stages: [Stage], mode: Mode) -> Form {
 }
 
 // Whether each mode made this stage by these changes alone, from its own last form.
-spec fn Stage.is_made_by(self, changes: [Change], start: Form, earlier: [Stage]) -> Bool {
+spec fn Stage.is_made_by(
+  self,
+  changes: [Change],
+  start: Form,
+  earlier: [Stage],
+  limit: Int,
+) -> Bool {
+  in_turn = form_after(start, earlier, :sequential)
   at_once = form_after(start, earlier, :simultaneous)
 
-  sequential.is_run(changes, form_after(start, earlier, :sequential), @steps, @sequential.form)
-    and simultaneous.are_chosen(changes, at_once, @choices)
-    and @simultaneous.form.sounds == simultaneous.with_rewrites(at_once.sounds, @choices)
-    and @sequential.form.is_divided()
-    and @simultaneous.form.is_divided()
-    and @steps.size + @choices.size > 0
+  Mode.sequential.makes(changes, in_turn, @sequential, limit)
+    and Mode.simultaneous.makes(changes, at_once, @simultaneous, limit)
+    and @sequential.applied.size + @simultaneous.applied.size > 0
     and every change in changes { change.century == @century }
 }
 
-// Whether these changes make no rewrite in either mode.
-spec fn do_nothing(changes: [Change], start: Form, earlier: [Stage]) -> Bool {
-  in_turn = form_after(start, earlier, :sequential)
-
-  sequential.is_run(changes, in_turn, [], in_turn)
-    and simultaneous.are_chosen(changes, form_after(start, earlier, :simultaneous), [])
+// Whether these changes make no rewrite in either mode, and find the word within the limit.
+spec fn do_nothing(changes: [Change], start: Form, earlier: [Stage], limit: Int) -> Bool {
+  every mode: Mode {
+    form = form_after(start, earlier, mode)
+    mode.makes(changes, form, Outcome { form, applied: [] }, limit)
+  }
 }
 
-// Whether the latest century left the word within the limit, after each turn and in both modes.
-spec fn ends_within(start: Form, stages: [Stage], limit: Int) -> Bool {
-  stage = stages.last() else return start.sounds.size <= limit
-  sequential.turns_end_within(stage.steps, stage.sequential.form, limit)
-    and stage.simultaneous.form.sounds.size <= limit
-}
-
-// Whether each century in turn made the next stage or did nothing, and left the word within the
-// limit, and there's no other stage.
+// Whether each century in turn made the next stage or did nothing, and there's no other stage.
 spec fn are_stages_of(centuries: [List<Change>], start: Form, stages: [Stage], limit: Int) -> Bool {
   changes = centuries.last() else return stages.is_empty()
-  if not ends_within(start, stages, limit) { return false }
-
   past = centuries[..centuries.size - 1]
-  if do_nothing(changes, start, stages) and are_stages_of(past, start, stages, limit) {
+  if do_nothing(changes, start, stages, limit) and are_stages_of(past, start, stages, limit) {
     return true
   }
 
   stage = stages.last() else return false
   earlier = stages[..stages.size - 1]
-  stage.is_made_by(changes, start, earlier) and are_stages_of(past, start, earlier, limit)
+  stage.is_made_by(changes, start, earlier, limit) and are_stages_of(past, start, earlier, limit)
 }
 
 // Whether this starts as its word did, and goes through that word's own changes and no others.
@@ -94,91 +72,6 @@ spec fn Lineage.follows_word_in(self, dialect: Dialect, limit: Int) -> Bool {
     and @start.is_divided()
     and history.are_centuries_of(dialect.changes_for(@word), centuries)
     and are_stages_of(centuries, @start, @stages, limit)
-}
-
-// Whether these are its century's changes, and they take this lineage past the limit in its mode.
-spec fn TooLong.comes_next(self, past: Lineage, changes: [Change], limit: Int) -> Bool {
-  form = form_after(past.start, past.stages, @mode)
-
-  @dialect == past.dialect
-    and @word == past.word
-    and changes.first()?.century == @century
-    and match @mode {
-      :sequential => sequential.outgrows(changes, form, limit)
-      :simultaneous => simultaneous.outgrows(changes, form, limit)
-    }
-}
-
-// Whether the word passes the limit in that century and mode, and in neither mode before then.
-spec fn TooLong.is_true_in(self, dialect: Dialect, limit: Int) -> Bool {
-  word = dialect.words.get(@word) else return false
-  centuries = dialect.changes_for(@word).chunks_by(change => change.century)
-
-  any past: Lineage {
-    past.start.sounds == word.sounds and any at, changes in centuries {
-      are_stages_of(centuries[..at], past.start, past.stages, limit)
-        and @comes_next(past, changes, limit)
-    }
-  }
-}
-
-pub fn Lineage.latest(self, mode: Mode) -> read Form {
-  claim result == form_after(@start, @stages, mode)
-
-  stage = @stages.last() else return @start
-  match mode {
-    :sequential => stage.sequential.form
-    :simultaneous => stage.simultaneous.form
-  }
-}
-
-fn names(changes: [Change], take applied: List<Size>) -> List<Text> {
-  applied.dedup()
-  applied.map(index => changes[index].name)
-}
-
-// Applies one century's changes. Each mode goes on from its own form.
-fn Lineage.next_stage(self, divider: Divider, changes: [Change], limit: Int) -> Stage? {
-  proved require every change in changes { change.century == changes[0].century }
-  proved require form_after(@start, @stages, :sequential).is_divided()
-  claim if succeeds {
-    if result is some(stage) {
-      stage.is_made_by(changes, @start, @stages) and ends_within(@start, [stage], limit)
-    } else {
-      do_nothing(changes, @start, @stages)
-        and form_after(@start, @stages, :sequential).sounds.size <= limit
-    }
-  }
-
-  claim if fails TooLong(found) { found.comes_next(self, changes, limit) }
-
-  century = changes[0].century
-  run = sequential.run_within(divider, changes, @latest(:sequential), limit)
-    else fail TooLong { dialect: @dialect, word: @word, century, mode: :sequential }
-
-  at_once = @latest(:simultaneous)
-  choices = simultaneous.choose(changes, at_once)
-  if run.steps.is_empty() and choices.is_empty() { return none }
-
-  // These are counted before they're divided, which is slow for a very long word.
-  sounds = simultaneous.rewrite(at_once, choices)
-  if sounds.size > limit {
-    fail TooLong { dialect: @dialect, word: @word, century, mode: :simultaneous }
-  }
-
-  Stage {
-    century,
-    steps: proof_only(run.steps),
-    choices: proof_only(choices),
-    sequential: Outcome {
-      form: run.form,
-      applied: names(changes, run.steps.map(step => step.change)),
-    },
-    simultaneous: Outcome {
-      form: divider.divide(sounds),
-      applied: names(changes, choices.map(choice => choice.change)),
-    },
-  }
 }
 
 fn trace_word(
@@ -196,20 +89,34 @@ fn trace_word(
   }
 
   claim if fails TooLong(found) {
-    found.dialect == dialect_index and found.is_true_in(dialect, limit)
+    found.dialect == dialect_index and found.is_first_excess(Mode.all, dialect, limit)
   }
 
   start = divider.divide(dialect.words[word].sounds)
-  var lineage = Lineage { dialect: dialect_index, word, start, stages: [] }
+  var stages = List<Stage>(), in_turn = copy start, at_once = copy start
   centuries = dialect.changes_by_century(word)
   for at, changes in centuries {
-    invariant form_after(lineage.start, lineage.stages, :sequential).is_divided()
-    invariant are_stages_of(centuries[..at], lineage.start, lineage.stages, limit)
+    invariant are_stages_of(centuries[..at], start, stages, limit)
+    invariant in_turn == form_after(start, stages, :sequential) and in_turn.is_divided()
+    invariant at_once == form_after(start, stages, :simultaneous) and at_once.is_divided()
+    invariant Mode.sequential.reaches(centuries[..at], start, in_turn, limit)
+    invariant Mode.simultaneous.reaches(centuries[..at], start, at_once, limit)
 
-    if lineage.next_stage(divider, changes, limit) is some(stage) { lineage.stages.push(stage) }
+    // Sequential mode goes first, so it's the one that's named if both pass the limit.
+    century = changes[0].century
+    sequential = Mode.sequential.run_century(divider, changes, in_turn, limit)
+      else fail TooLong { dialect: dialect_index, word, century, mode: :sequential }
+    simultaneous = Mode.simultaneous.run_century(divider, changes, at_once, limit)
+      else fail TooLong { dialect: dialect_index, word, century, mode: :simultaneous }
+    if sequential.applied.size + simultaneous.applied.size > 0 {
+      stages.push(Stage { century, sequential, simultaneous })
+    }
+
+    in_turn = take sequential.form
+    at_once = take simultaneous.form
   }
 
-  lineage
+  Lineage { dialect: dialect_index, word, start, stages }
 }
 
 // Which lineages to follow. A field that's none allows any, and `dialect` is the one that they end
@@ -233,7 +140,7 @@ pub fn trace_all(
   // A history is refused only for a selected word that does get too long.
   claim if fails TooLong(found) {
     history.dialects.get(found.dialect) is some(dialect)
-      and found.is_true_in(dialect, limit)
+      and found.is_first_excess(Mode.all, dialect, limit)
       and selection.has(dialect, found.word)
   }
 

@@ -2,13 +2,21 @@ import ./old_simulator { OldSimulator, OldWord }
 import ./reader
 import ./samples { Event, Events, Name, Word, no_limit }
 
+pub fn latest_form(lineage: Lineage, mode: Mode) -> read Form {
+  stage = lineage.stages.last() else return lineage.start
+  match mode {
+    :sequential => stage.sequential.form
+    :simultaneous => stage.simultaneous.form
+  }
+}
+
 // Returns every word at the end of a history.
 fn vocabulary(text: Str, mode: Mode) -> List<OldWord> {
   history = reader.read(text)
   trace_all(history, no_limit).map(lineage => {
     dialect = history.dialects[lineage.dialect]
     gloss = dialect.words[lineage.word].gloss
-    OldWord { dialect: dialect.name, gloss, sounds: lineage.latest(mode).sounds }
+    OldWord { dialect: dialect.name, gloss, sounds: latest_form(lineage, mode).sounds }
   })
 }
 
@@ -148,7 +156,7 @@ test "separations are listed from the earliest, and one that heals still counts"
   lineages = trace_all(reader.read("{samples.declarations}{events}"), no_limit)
   expect divergences(lineages).map(found => (found.lineage, found.century))
     == [(2, 1), (3, 1), (0, 2)]
-  expect lineages[2].latest(:sequential) == lineages[2].latest(:simultaneous)
+  expect latest_form(lineages[2], :sequential) == latest_form(lineages[2], :simultaneous)
 }
 
 // The model stops the history after each century in turn, and compares the two vocabularies.

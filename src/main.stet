@@ -3,7 +3,8 @@ import cli
 import io
 import system
 import ./history { History }
-import ./lineage { Lineage, Mode, Selection }
+import ./lineage { Lineage, Selection }
+import ./mode { Mode }
 import ./reader
 import ./report
 import ./sequential

@@ -1,4 +1,4 @@
-import ./lineage { Mode }
+import ./mode { Mode }
 import ./samples
 
 fn reasons_for(at: Size, mode: Mode, word: Str, rules: [Str]) -> List<Reason> {

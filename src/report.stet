@@ -3,7 +3,8 @@ import unicode
 import ./change { Change }
 import ./history { History, Word }
 import ./interaction { Mark }
-import ./lineage { Lineage, Outcome, TooLong }
+import ./lineage { Lineage }
+import ./mode { Outcome, TooLong }
 import ./phonology { Phonology }
 import ./reason { Reason }
 import ./syllables { Divider, Form }

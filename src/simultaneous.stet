@@ -113,6 +113,10 @@ spec fn cells_up_to(sounds: [Text], choices: [Choice], end: Int) -> [Text] {
 }
 
 pub spec fn with_rewrites(sounds: [Text], choices: [Choice]) -> [Text] {
+  claim if choices.is_empty() { result == sounds } by {
+    untouched_cells(sounds, choices, 0, 2 * sounds.size + 1)
+  }
+
   cells_up_to(sounds, choices, 2 * sounds.size + 1)
 }
 

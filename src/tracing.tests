@@ -1,4 +1,5 @@
-import ./lineage { Mode }
+import ./lineage { Lineage, latest_form }
+import ./mode { Mode }
 import ./reader
 import ./samples { Events, no_limit }
 import ./vocabulary
@@ -23,7 +24,7 @@ test "each century ends in the comparison's forms, and each column in the listed
       done = dialect.changes_for(compared.word).count(change => change.century <= century)
       stages = compared.stages.filter(stage => stage.century <= century)
       expect column.latest(traced.start, turns[..done])
-        == lineage.Lineage { ..compared, stages }.latest(mode)
+        == latest_form(Lineage { ..compared, stages }, mode)
     }
   }
 }
