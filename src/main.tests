@@ -1,18 +1,27 @@
 // These tests run the real main on a simulated machine.
 import server/scenarios { CommandResult, run_command, start_command }
 
-const small_history = """
-  vowels a e i
-  consonants k p b t d s
-  language Old
+// The top of a history, for any test that isn't about the declarations. It has seven lines.
+const language = """
+  vowels a e i o u
+  consonants p t k b d g s h l m n r
+  class Stop = p t k
+  class Voiced = b d g
+  class Sonorant = m r l
+  onsets tr dr
+  language Talu
+
+  """
+
+const small_history = language + """
   word kaba sun
   word tak stone
   century 1
-  split New from Old
-  change New apocope: V > 0 / _ #
-  change New devoicing: b > p / _ #
+  split Coast from Talu
+  change Coast apocope: V > 0 / _ #
+  change Coast devoicing: b > p / _ #
   century 2
-  borrow New siba sea salt
+  borrow Coast siba sea salt
   """
 
 fn with_tool(scene: fn()) {
@@ -21,11 +30,11 @@ fn with_tool(scene: fn()) {
 
 test "the vocabulary is listed in either mode" with scenarios {
   expected = """
-    Old  ka.ba  sun
-    Old  tak    stone
-    New  kap    sun
-    New  tak    stone
-    New  si.ba  sea salt
+    Talu   ka.ba  sun
+    Talu   tak    stone
+    Coast  kap    sun
+    Coast  tak    stone
+    Coast  si.ba  sea salt
 
     """
   with_tool(() => {
@@ -68,7 +77,7 @@ test "the example's diverging lineages are printed with their marks" with scenar
 test "the first separation names the dialect that it happened in" with scenarios {
   with_tool(() => {
     expect run_command("history").stdout.lines()[..2] == [
-      "The two histories separate in century 1, at ka.ba 'sun' in New.",
+      "The two histories separate in century 1, at ka.ba 'sun' in Coast.",
       "Lineages that diverge: 1 of 5.",
     ]
   })
@@ -77,36 +86,28 @@ test "the first separation names the dialect that it happened in" with scenarios
 test "histories that agree, or have no words, never separate" with scenarios {
   agreeing = small_history.replace("b > p", "k > t")
   with_tool(() => {
-    expect run_command("", input: each(agreeing, "vowels a\nconsonants p\nlanguage Old"))
+    expect run_command("", input: each(agreeing, "vowels a\nconsonants p\nlanguage Talu"))
       == CommandResult { stdout: "The two histories never separate.\n" }
   })
 }
 
-const small_language = "vowels a\nconsonants t\nlanguage Old\nword ata sun\n"
-
 test "one mode's words are listed even if they'd grow without bound in the other" with scenarios {
   // In turn, these two undo each other. At once, the first doubles every t in every century.
-  pair = "change Old gemination: t > t t\nchange Old degemination: t t > t\n"
+  pair = "change Talu gemination: t > t t\nchange Talu degemination: t t > t\n"
   repeated = List.filled_by(40, century => "century {century}\n{pair}").join("")
 
   // At once, only the first of these applies. In turn, each doubles the last one's work.
-  crowded = "century 1\n" + "change Old gemination: t > t t\n".repeat(40)
+  crowded = "century 1\n" + "change Talu gemination: t > t t\n".repeat(40)
 
   with_tool(() => {
-    expect run_command("--words sequential", input: small_language + repeated)
-      == CommandResult { stdout: "Old  a.ta  sun\n" }
-    expect run_command("--words simultaneous", input: small_language + crowded)
-      == CommandResult { stdout: "Old  at.ta  sun\n" }
+    expect run_command("--words sequential", input: "{language}word ata sun\n{repeated}")
+      == CommandResult { stdout: "Talu  a.ta  sun\n" }
+    expect run_command("--words simultaneous", input: "{language}word ata sun\n{crowded}")
+      == CommandResult { stdout: "Talu  at.ta  sun\n" }
   })
 }
 
-const with_classes = """
-  vowels a e
-  consonants t k d g r l
-  class Liquid = r l
-  class Stop = t k
-  class Voiced = d g
-  language Talu
+const clusters = language + """
   word alte high
   word atga stone
   century 1
@@ -114,12 +115,13 @@ const with_classes = """
   """
 
 test "a class that changes place is refused, with its line and its name" with scenarios {
-  (rule, class) = each(("Liquid Stop > Stop Liquid", "Stop"), ("Stop Voiced > Voiced", "Voiced"))
+  (rule, class) =
+    each(("Sonorant Stop > Stop Sonorant", "Stop"), ("Stop Voiced > Voiced", "Voiced"))
   options = each("", "--words sequential", "--words simultaneous")
-  stderr = "soundstep: line 10: '{class}' changes place, but classes pair by position; "
+  stderr = "soundstep: line 11: '{class}' changes place, but classes pair by position; "
     + "to ask for that pairing, put it in braces after the >, as \{{class}}\n"
   with_tool(() => {
-    expect run_command(options, input: "{with_classes}change Talu moving: {rule}\n")
+    expect run_command(options, input: "{clusters}change Talu moving: {rule}\n")
       == CommandResult { exit_code: 1, stderr }
   })
 }
@@ -127,15 +129,13 @@ test "a class that changes place is refused, with its line and its name" with sc
 test "a class that keeps its place, or is in braces, pairs by position" with scenarios {
   changes = """
     change Talu voicing: Stop Voiced > Voiced Voiced
-    change Talu pairing: Liquid Stop > \{Stop} \{Liquid}
+    change Talu pairing: Sonorant Stop > \{Stop} \{Sonorant}
     """
   with_tool(() => {
-    expect run_command("--words sequential", input: with_classes + changes)
+    expect run_command("--words sequential", input: clusters + changes)
       == CommandResult { stdout: "Talu  ak.re  high\nTalu  ad.ga  stone\n" }
   })
 }
-
-const few_sounds = "vowels a e\nconsonants t d s\nlanguage Talu\n"
 
 test "a loan's first row names its borrower, though dialects split off that century"
     with scenarios {
@@ -166,7 +166,7 @@ test "a loan's first row names its borrower, though dialects split off that cent
 
     """
   with_tool(() => {
-    expect run_command("", input: few_sounds + events) == CommandResult { stdout }
+    expect run_command("", input: language + events) == CommandResult { stdout }
   })
 }
 
@@ -191,7 +191,7 @@ test "an overlap is printed beside the same change's loss" with scenarios {
 
     """
   with_tool(() => {
-    expect run_command("", input: few_sounds + events) == CommandResult { stdout }
+    expect run_command("", input: language + events) == CommandResult { stdout }
   })
 }
 
@@ -207,7 +207,7 @@ fn for_centuries(count: Size, lines: Str) -> Text {
 }
 
 test "the comparison refuses a word that keeps doubling in either mode" with scenarios {
-  top = "{few_sounds}word ata father\n"
+  top = "{language}word ata father\n"
   doubling = "change Talu gemination: t > t t\n"
   undone = "{doubling}change Talu degemination: t t > t\n"
   with_tool(() => {
@@ -220,7 +220,7 @@ test "the comparison refuses a word that keeps doubling in either mode" with sce
 
 test "1,000 sounds can be compared or listed, and one more can't" with scenarios {
   thousand =
-    "{few_sounds}word t hush\n" + for_centuries(3, "change Talu tenfold: t > t t t t t t t t t t\n")
+    "{language}word t hush\n" + for_centuries(3, "change Talu tenfold: t > t t t t t t t t t t\n")
   one_more = "{thousand}century 4\nchange Talu paragoge: 0 > e / _ #\n"
   shrunk = "{one_more}century 5\nchange Talu apocope: e > 0 / _ #\n"
   with_tool(() => {
@@ -264,23 +264,14 @@ test "a gloss is traced in each dialect that has it, with its own branch's chang
 
     """
   with_tool(() => {
-    expect run_command("--trace salt", input: few_sounds + events)
+    expect run_command("--trace salt", input: language + events)
       == CommandResult { stdout: "{talu_table}\n{coast_table}" }
-    expect run_command("--trace salt --dialect Coast", input: few_sounds + events)
+    expect run_command("--trace salt --dialect Coast", input: language + events)
       == CommandResult { stdout: coast_table }
   })
 }
 
-const trace_top = """
-  vowels a e i o u
-  consonants p t k b d g s h l m
-  class Stop = p t k
-  class Voiced = b d g
-  language Talu
-
-  """
-
-const humming = trace_top + """
+const humming = language + """
   word ade sea salt
   word ma hum
   word ke salt
@@ -304,7 +295,7 @@ test "a traced word that gets too long is refused as in the comparison" with sce
   })
 }
 
-const sugar = trace_top + """
+const sugar = language + """
   word lu sun
   century 1
   change Talu lenition: Stop > Voiced / V _ V
@@ -337,8 +328,8 @@ test "options that don't go together exit with 2, and a mistake in the history w
     with scenarios {
   (options, exit_code, message) = each(
     ("--trace sun --words sequential", u8(2), "--trace can't be used with --words (see --help)"),
-    ("--dialect Old", u8(2), "--dialect needs --trace (see --help)"),
-    ("--dialect Old --words sequential", u8(2), "--dialect needs --trace (see --help)"),
+    ("--dialect Talu", u8(2), "--dialect needs --trace (see --help)"),
+    ("--dialect Talu --words sequential", u8(2), "--dialect needs --trace (see --help)"),
     ("--trace moon", u8(1), "line 2: no line begins with 'sing'"),
   )
   with_tool(() => {
@@ -363,7 +354,7 @@ test "the changes that a loan came too late for go above its row" with scenarios
   })
 }
 
-const wolf_and_cup = trace_top + """
+const wolf_and_cup = language + """
   word lupe wolf
   word kuppam cup
   century 1
@@ -433,7 +424,7 @@ test "a word that never separates has its marks, and a change can be both late a
 
     """
   with_tool(() => {
-    expect run_command("--trace salt", input: trace_top + events) == CommandResult { stdout }
+    expect run_command("--trace salt", input: language + events) == CommandResult { stdout }
   })
 }
 
@@ -482,7 +473,7 @@ test "a change that lost names the first-written winner" with scenarios {
 
     """
   with_tool(() => {
-    expect run_command("--trace father", input: trace_top + events) == CommandResult { stdout }
+    expect run_command("--trace father", input: language + events) == CommandResult { stdout }
   })
 }
 
@@ -530,16 +521,6 @@ test "a separation is on its century's last turn, and other words may be too lon
   })
 }
 
-const dictionary_top = """
-  vowels a e i o u
-  consonants p t k b d g s h l m n r
-  class Stop = p t k
-  class Voiced = b d g
-  onsets tr dr
-  language Talu
-
-  """
-
 test "a word is listed without the signs that it was typed with" with scenarios {
   events = """
     word *ˈlu.pe wolf
@@ -562,8 +543,7 @@ test "a word is listed without the signs that it was typed with" with scenarios 
 
     """
   with_tool(() => {
-    expect run_command("--words sequential", input: dictionary_top + events)
-      == CommandResult { stdout }
+    expect run_command("--words sequential", input: language + events) == CommandResult { stdout }
   })
 }
 
@@ -597,7 +577,7 @@ test "words and loans are compared without their signs" with scenarios {
 
     """
   with_tool(() => {
-    expect run_command("", input: dictionary_top + events) == CommandResult { stdout }
+    expect run_command("", input: language + events) == CommandResult { stdout }
   })
 }
 
@@ -618,8 +598,7 @@ test "syllables are divided by the usual rule, wherever the dots were typed" wit
 
     """
   with_tool(() => {
-    expect run_command("--words simultaneous", input: dictionary_top + events)
-      == CommandResult { stdout }
+    expect run_command("--words simultaneous", input: language + events) == CommandResult { stdout }
   })
 }
 
@@ -642,7 +621,7 @@ test "a traced loan loses its signs, and its gloss keeps them" with scenarios {
 
     """
   with_tool(() => {
-    expect run_command(`--trace "*sugar (n.)"`, input: dictionary_top + events)
+    expect run_command(`--trace "*sugar (n.)"`, input: language + events)
       == CommandResult { stdout }
   })
 }
@@ -653,15 +632,15 @@ fn misspelled(line: Int, spelling: Str) -> CommandResult {
 }
 
 test "a spelling that's refused is quoted as it was typed" with scenarios {
-  only_signs = dictionary_top + "word lupe wolf\nword *ˈ. nothing\n"
-  later_star = dictionary_top + "word *lu.pe wolf\nword ka*ta house\n"
-  undeclared = dictionary_top + "word ˈlu.pe wolf\ncentury 1\nborrow Talu *ˈzu.ka sugar\n"
-  dotted_onset = dictionary_top.replace("tr dr", "tr .dr") + "word lu.pe wolf\n"
+  only_signs = language + "word lupe wolf\nword *ˈ. nothing\n"
+  later_star = language + "word *lu.pe wolf\nword ka*ta house\n"
+  undeclared = language + "word ˈlu.pe wolf\ncentury 1\nborrow Talu *ˈzu.ka sugar\n"
+  dotted_onset = language.replace("tr dr", "tr .dr") + "word lu.pe wolf\n"
   with_tool(() => {
-    expect run_command("", input: only_signs) == misspelled(8, "*ˈ.")
-    expect run_command("", input: later_star) == misspelled(8, "ka*ta")
-    expect run_command("", input: undeclared) == misspelled(9, "*ˈzu.ka")
-    expect run_command("", input: dotted_onset) == misspelled(5, ".dr")
+    expect run_command("", input: only_signs) == misspelled(9, "*ˈ.")
+    expect run_command("", input: later_star) == misspelled(9, "ka*ta")
+    expect run_command("", input: undeclared) == misspelled(10, "*ˈzu.ka")
+    expect run_command("", input: dotted_onset) == misspelled(6, ".dr")
   })
 }
 
@@ -692,7 +671,7 @@ test "a dictionary's stress is refused where stress is part of a sound" with sce
 test "a set that changes place is refused, with its line and its sounds" with scenarios {
   (rule, set) = each((`{r l} {t k} > {t k} {r l}`, `{t k}`), (`{t k}{d g} > { d  g }`, `{d g}`))
   message = "'{set}' changes place, but sets pair by position; write the change sound by sound"
-  expect_mistake("{with_classes}change Talu metathesis: {rule}\n", 10, message)
+  expect_mistake("{clusters}change Talu metathesis: {rule}\n", 11, message)
 }
 
 test "a sound that's declared too late for a class is refused" with scenarios {
@@ -715,12 +694,12 @@ test "a sound that's declared too late for an onset is refused" with scenarios {
 }
 
 test "a change that looks past the word's edge is refused" with scenarios {
-  input = "{few_sounds}word tate father\ncentury 1\nchange Talu elision: e > 0 / _ # V\n"
-  expect_mistake(input, 6, "the environment looks past a #, but a change sees only one word")
+  input = "{language}word tate father\ncentury 1\nchange Talu elision: e > 0 / _ # V\n"
+  expect_mistake(input, 10, "the environment looks past a #, but a change sees only one word")
 }
 
 test "--words refuses a word that keeps doubling in the chosen mode" with scenarios {
-  top = "{few_sounds}word sa sun\nword ata father\n"
+  top = "{language}word sa sun\nword ata father\n"
   doubling = "change Talu gemination: t > t t\n"
   undone = top + for_centuries(20, "{doubling}change Talu degemination: t t > t\n")
   with_tool(() => {
@@ -793,7 +772,7 @@ test "the earliest separation comes first, even before century 0 and if it heals
 
     """
   with_tool(() => {
-    expect run_command("", input: trace_top + events) == CommandResult { stdout }
+    expect run_command("", input: language + events) == CommandResult { stdout }
   })
 }
 
@@ -827,8 +806,7 @@ test "simultaneous changes swap sounds and compete for places, and a lost word c
 
     """
   with_tool(() => {
-    expect run_command("--words simultaneous", input: trace_top + events)
-      == CommandResult { stdout }
+    expect run_command("--words simultaneous", input: language + events) == CommandResult { stdout }
   })
 }
 
@@ -858,7 +836,7 @@ test "a sign keeps two sounds apart, as a hyphen does" with scenarios {
 
 test "a gloss that begins with a hyphen is traced, from a file as Windows saves it" with scenarios {
   events = "word ate -ness\ncentury 1\nchange Talu lenition: t > d / V _ V\n"
-  saved = "\u{feff}# A suffix.\n{few_sounds}\n{events}".replace("\n", "\r\n")
+  saved = "\u{feff}# A suffix.\n{language}\n{events}".replace("\n", "\r\n")
   stdout = """
     a.te '-ness' in Talu
       century  dialect  change    sequential  simultaneous
@@ -881,9 +859,9 @@ test "a word that's typed too long has until the first turn's end, or its centur
     change Talu apocope: e > 0 / _ #
     """
   with_tool(() => {
-    expect run_command("--words simultaneous", input: few_sounds + events)
+    expect run_command("--words simultaneous", input: language + events)
       == CommandResult { stdout: "Talu  {"t".repeat(1000)}  hush\n" }
-    expect run_command("--words sequential", input: few_sounds + events)
+    expect run_command("--words sequential", input: language + events)
       == too_long("hush", 1, :sequential, "list")
   })
 }
@@ -896,6 +874,6 @@ test "the refusal names the first word, and the mode in which it got too long fi
     + for_centuries(4, undone + "change Talu humming: d >{" d".repeat(10)}\n".repeat(4))
     + "century 5\nchange Talu growth: t >{" t".repeat(1001)}\n"
   with_tool(() => {
-    expect run_command("", input: few_sounds + events) == too_long("hush", 4, :simultaneous)
+    expect run_command("", input: language + events) == too_long("hush", 4, :simultaneous)
   })
 }
