@@ -24,8 +24,36 @@ const small_history = language + """
   borrow Coast siba sea salt
   """
 
-fn with_tool(scene: fn()) {
-  scenarios.run(main, autostart: false, files: [("history", small_history)], scene)
+// The simulated machine has one file, named "history".
+fn with_tool(history: Str, scene: fn()) {
+  scenarios.run(main, autostart: false, files: [("history", history)], scene)
+}
+
+// The history is standard input, unless the arguments begin with its file's name.
+fn expect_result(arguments: Str, history: Str, expected: CommandResult) {
+  input = if arguments.starts_with("history") { "" } else { history }
+  with_tool(history, () => { expect run_command(arguments, input: input) == expected })
+}
+
+fn expect_output(arguments: Str, history: Str, stdout: Str) {
+  expect_result(arguments, history, CommandResult { stdout })
+}
+
+fn expect_refusal(arguments: Str, history: Str, exit_code: u8, message: Str) {
+  expect_result(arguments, history, CommandResult { exit_code, stderr: "soundstep: {message}\n" })
+}
+
+// A mistake in a history is refused in the same way, whatever the options.
+fn expect_mistake(history: Str, line: Int, message: Str) {
+  options = each("", "--words sequential", "--words simultaneous", "--trace father")
+  expect_refusal(options, history, 1, "line {line}: {message}")
+}
+
+fn expect_too_long(options: Str, history: Str, gloss: Str, century: Int, mode: Mode) {
+  verb = if options.starts_with("--words") { "list" } else { "compare" }
+  message = "in century {century} of {mode.name} mode, '{gloss}' in Talu has more than "
+    + "1,000 sounds, which is too many to {verb}"
+  expect_refusal(options, history, 1, message)
 }
 
 test "the vocabulary is listed in either mode" with scenarios {
@@ -37,17 +65,12 @@ test "the vocabulary is listed in either mode" with scenarios {
     Coast  si.ba  sea salt
 
     """
-  with_tool(() => {
-    expect run_command("history --words sequential") == CommandResult { stdout: expected }
-    expect run_command("--words simultaneous", input: small_history)
-      == CommandResult { stdout: expected.replace("kap", "kab") }
-  })
+  expect_output("history --words sequential", small_history, expected)
+  expect_output("--words simultaneous", small_history, expected.replace("kap", "kab"))
 }
 
 test "each kind of trouble has its exit code" with scenarios {
-  with_tool(() => {
-    expect run_command("--words sequential", input: "vowels a\nsing")
-      == CommandResult { exit_code: 1, stderr: "soundstep: line 2: no line begins with 'sing'\n" }
+  with_tool(small_history, () => {
     expect run_command("--words sequential x")
       == CommandResult { exit_code: 2, stderr: "soundstep: \"x\": no such file or folder\n" }
     expect run_command("--words sequential", input: [0xff])
@@ -58,7 +81,7 @@ test "each kind of trouble has its exit code" with scenarios {
 }
 
 test "a reader that goes away ends the tool with 141" with scenarios {
-  with_tool(() => {
+  with_tool(small_history, () => {
     process = start_command("history --words sequential")
     process.close_output()
     expect process.wait_for_exit(1m) == 141
@@ -69,13 +92,11 @@ const talu: [u8] = embed "../examples/talu.history"
 const talu_report: [u8] = embed "../examples/talu.report"
 
 test "the example's diverging lineages are printed with their marks" with scenarios {
-  with_tool(() => {
-    expect run_command("", input: talu) == CommandResult { stdout: talu_report.utf8_lossy() }
-  })
+  expect_output("", talu.utf8_lossy(), talu_report.utf8_lossy())
 }
 
 test "the first separation names the dialect that it happened in" with scenarios {
-  with_tool(() => {
+  with_tool(small_history, () => {
     expect run_command("history").stdout.lines()[..2] == [
       "The two histories separate in century 1, at ka.ba 'sun' in Coast.",
       "Lineages that diverge: 1 of 5.",
@@ -85,26 +106,24 @@ test "the first separation names the dialect that it happened in" with scenarios
 
 test "histories that agree, or have no words, never separate" with scenarios {
   agreeing = small_history.replace("b > p", "k > t")
-  with_tool(() => {
-    expect run_command("", input: each(agreeing, "vowels a\nconsonants p\nlanguage Talu"))
-      == CommandResult { stdout: "The two histories never separate.\n" }
-  })
+  expect_output(
+    "",
+    each(agreeing, "vowels a\nconsonants p\nlanguage Talu"),
+    "The two histories never separate.\n",
+  )
 }
 
 test "one mode's words are listed even if they'd grow without bound in the other" with scenarios {
-  // In turn, these two undo each other. At once, the first doubles every t in every century.
-  pair = "change Talu gemination: t > t t\nchange Talu degemination: t t > t\n"
-  repeated = List.filled_by(40, century => "century {century}\n{pair}").join("")
-
-  // At once, only the first of these applies. In turn, each doubles the last one's work.
-  crowded = "century 1\n" + "change Talu gemination: t > t t\n".repeat(40)
-
-  with_tool(() => {
-    expect run_command("--words sequential", input: "{language}word ata sun\n{repeated}")
-      == CommandResult { stdout: "Talu  a.ta  sun\n" }
-    expect run_command("--words simultaneous", input: "{language}word ata sun\n{crowded}")
-      == CommandResult { stdout: "Talu  at.ta  sun\n" }
-  })
+  expect_output(
+    "--words sequential",
+    doubling_in(:simultaneous),
+    "Talu  sa    sun\nTalu  a.ta  father\n",
+  )
+  expect_output(
+    "--words simultaneous",
+    doubling_in(:sequential),
+    "Talu  sa     sun\nTalu  at.ta  father\n",
+  )
 }
 
 const clusters = language + """
@@ -117,13 +136,9 @@ const clusters = language + """
 test "a class that changes place is refused, with its line and its name" with scenarios {
   (rule, class) =
     each(("Sonorant Stop > Stop Sonorant", "Stop"), ("Stop Voiced > Voiced", "Voiced"))
-  options = each("", "--words sequential", "--words simultaneous")
-  stderr = "soundstep: line 11: '{class}' changes place, but classes pair by position; "
-    + "to ask for that pairing, put it in braces after the >, as \{{class}}\n"
-  with_tool(() => {
-    expect run_command(options, input: "{clusters}change Talu moving: {rule}\n")
-      == CommandResult { exit_code: 1, stderr }
-  })
+  message = "'{class}' changes place, but classes pair by position; "
+    + "to ask for that pairing, put it in braces after the >, as \{{class}}"
+  expect_mistake("{clusters}change Talu moving: {rule}\n", 11, message)
 }
 
 test "a class that keeps its place, or is in braces, pairs by position" with scenarios {
@@ -131,10 +146,7 @@ test "a class that keeps its place, or is in braces, pairs by position" with sce
     change Talu voicing: Stop Voiced > Voiced Voiced
     change Talu pairing: Sonorant Stop > \{Stop} \{Sonorant}
     """
-  with_tool(() => {
-    expect run_command("--words sequential", input: clusters + changes)
-      == CommandResult { stdout: "Talu  ak.re  high\nTalu  ad.ga  stone\n" }
-  })
+  expect_output("--words sequential", clusters + changes, "Talu  ak.re  high\nTalu  ad.ga  stone\n")
 }
 
 test "a loan's first row names its borrower, though dialects split off that century"
@@ -165,9 +177,7 @@ test "a loan's first row names its borrower, though dialects split off that cent
         * apocope enabled devoicing: a.de > ad
 
     """
-  with_tool(() => {
-    expect run_command("", input: language + events) == CommandResult { stdout }
-  })
+  expect_output("", language + events, stdout)
 }
 
 test "an overlap is printed beside the same change's loss" with scenarios {
@@ -190,15 +200,7 @@ test "an overlap is printed beside the same change's loss" with scenarios {
         * B blocked C: dat > da
 
     """
-  with_tool(() => {
-    expect run_command("", input: language + events) == CommandResult { stdout }
-  })
-}
-
-fn too_long(gloss: Str, century: Int, mode: Mode, verb: Str = "compare") -> CommandResult {
-  stderr = "soundstep: in century {century} of {mode.name} mode, '{gloss}' in Talu has more than "
-    + "1,000 sounds, which is too many to {verb}\n"
-  CommandResult { exit_code: 1, stderr }
+  expect_output("", language + events, stdout)
 }
 
 // Repeats these lines in each century from the first on.
@@ -206,16 +208,21 @@ fn for_centuries(count: Size, lines: Str) -> Text {
   List.filled_by(count, at => "century {at + 1}\n{lines}").join("")
 }
 
+const gemination = "change Talu gemination: t > t t\n"
+
+// A history in which 'father' keeps doubling its t in this mode, and stays short in the other.
+fn doubling_in(mode: Mode) -> Text {
+  "{language}word sa sun\nword ata father\n" + match mode {
+    // At once, only the first of these applies. In turn, each doubles the last one's work.
+    :sequential => for_centuries(1, gemination.repeat(40))
+    // In turn, these two undo each other. At once, the first doubles every t in every century.
+    :simultaneous => for_centuries(40, "{gemination}change Talu degemination: t t > t\n")
+  }
+}
+
 test "the comparison refuses a word that keeps doubling in either mode" with scenarios {
-  top = "{language}word ata father\n"
-  doubling = "change Talu gemination: t > t t\n"
-  undone = "{doubling}change Talu degemination: t t > t\n"
-  with_tool(() => {
-    expect run_command("", input: top + for_centuries(20, undone))
-      == too_long("father", 10, :simultaneous)
-    expect run_command("", input: top + for_centuries(1, doubling.repeat(40)))
-      == too_long("father", 1, :sequential)
-  })
+  expect_too_long("", doubling_in(:simultaneous), "father", 10, :simultaneous)
+  expect_too_long("", doubling_in(:sequential), "father", 1, :sequential)
 }
 
 test "1,000 sounds can be compared or listed, and one more can't" with scenarios {
@@ -223,17 +230,12 @@ test "1,000 sounds can be compared or listed, and one more can't" with scenarios
     "{language}word t hush\n" + for_centuries(3, "change Talu tenfold: t > t t t t t t t t t t\n")
   one_more = "{thousand}century 4\nchange Talu paragoge: 0 > e / _ #\n"
   shrunk = "{one_more}century 5\nchange Talu apocope: e > 0 / _ #\n"
-  with_tool(() => {
-    expect run_command("", input: thousand)
-      == CommandResult { stdout: "The two histories never separate.\n" }
-    expect run_command("", input: shrunk) == too_long("hush", 4, :sequential)
+  expect_output("", thousand, "The two histories never separate.\n")
+  expect_too_long("", shrunk, "hush", 4, :sequential)
 
-    mode = each(Mode.all)
-    expect run_command("--words {mode.name}", input: thousand)
-      == CommandResult { stdout: "Talu  {"t".repeat(1000)}  hush\n" }
-    expect run_command("--words {mode.name}", input: each(one_more, shrunk))
-      == too_long("hush", 4, mode, "list")
-  })
+  mode = each(Mode.all)
+  expect_output("--words {mode.name}", thousand, "Talu  {"t".repeat(1000)}  hush\n")
+  expect_too_long("--words {mode.name}", each(one_more, shrunk), "hush", 4, mode)
 }
 
 test "a gloss is traced in each dialect that has it, with its own branch's changes" with scenarios {
@@ -263,12 +265,8 @@ test "a gloss is traced in each dialect that has it, with its own branch's chang
       1        Coast    raising    e.te        e.te
 
     """
-  with_tool(() => {
-    expect run_command("--trace salt", input: language + events)
-      == CommandResult { stdout: "{talu_table}\n{coast_table}" }
-    expect run_command("--trace salt --dialect Coast", input: language + events)
-      == CommandResult { stdout: coast_table }
-  })
+  expect_output("--trace salt", language + events, "{talu_table}\n{coast_table}")
+  expect_output("--trace salt --dialect Coast", language + events, coast_table)
 }
 
 const humming = language + """
@@ -290,9 +288,7 @@ const humming = language + """
   """
 
 test "a traced word that gets too long is refused as in the comparison" with scenarios {
-  with_tool(() => {
-    expect run_command("--trace hum", input: humming) == too_long("hum", 4, :sequential)
-  })
+  expect_too_long("--trace hum", humming, "hum", 4, :sequential)
 }
 
 const sugar = language + """
@@ -318,40 +314,36 @@ test "a trace that matches no lineage exits with 2, and gives the gloss" with sc
     ("--trace Sugar", "no word has the gloss 'Sugar'"),
     ("--trace=-ness", "no word has the gloss '-ness'"),
   )
-  with_tool(() => {
-    expect run_command(options, input: sugar)
-      == CommandResult { exit_code: 2, stderr: "soundstep: {message}\n" }
-  })
+  expect_refusal(options, sugar, 2, message)
 }
 
-test "options that don't go together exit with 2, and a mistake in the history with 1"
+test "options that don't go together exit with 2, before any mistake in the history"
     with scenarios {
-  (options, exit_code, message) = each(
-    ("--trace sun --words sequential", u8(2), "--trace can't be used with --words (see --help)"),
-    ("--dialect Talu", u8(2), "--dialect needs --trace (see --help)"),
-    ("--dialect Talu --words sequential", u8(2), "--dialect needs --trace (see --help)"),
-    ("--trace moon", u8(1), "line 2: no line begins with 'sing'"),
+  (options, message) = each(
+    ("--trace sun --words sequential", "--trace can't be used with --words"),
+    ("--dialect Talu", "--dialect needs --trace"),
+    ("--dialect Talu --words sequential", "--dialect needs --trace"),
   )
-  with_tool(() => {
-    expect run_command(options, input: "vowels a\nsing")
-      == CommandResult { exit_code, stderr: "soundstep: {message}\n" }
-  })
+  expect_refusal(options, "vowels a\nsing", 2, "{message} (see --help)")
 }
+
+test "a mistake in the history exits with 1, before a gloss that has no match" with scenarios {
+  expect_mistake("vowels a\nsing", 2, "no line begins with 'sing'")
+}
+
+const sugar_in_hill = """
+  su.ka.te 'sugar' in Hill
+    century   dialect  change    sequential           simultaneous
+    1         Talu     lenition  - (before the loan)  - (before the loan)
+    2         Hill     apocope   - (before the loan)  - (before the loan)
+    2 (loan)  Hill               su.ka.te             su.ka.te
+    2         Hill     syncope   suk.te               suk.te
+    2         Hill     raising   suk.ti               suk.ti
+
+  """
 
 test "the changes that a loan came too late for go above its row" with scenarios {
-  stdout = """
-    su.ka.te 'sugar' in Hill
-      century   dialect  change    sequential           simultaneous
-      1         Talu     lenition  - (before the loan)  - (before the loan)
-      2         Hill     apocope   - (before the loan)  - (before the loan)
-      2 (loan)  Hill               su.ka.te             su.ka.te
-      2         Hill     syncope   suk.te               suk.te
-      2         Hill     raising   suk.ti               suk.ti
-
-    """
-  with_tool(() => {
-    expect run_command("--trace sugar --dialect Hill", input: sugar) == CommandResult { stdout }
-  })
+  expect_output("--trace sugar --dialect Hill", sugar, sugar_in_hill)
 }
 
 const wolf_and_cup = language + """
@@ -392,9 +384,7 @@ test "a trace shows where a word separates and rejoins, with its marks" with sce
         * apocope enabled devoicing: lu.be > lub
 
     """
-  with_tool(() => {
-    expect run_command("--trace wolf", input: wolf_and_cup) == CommandResult { stdout }
-  })
+  expect_output("--trace wolf", wolf_and_cup, stdout)
 }
 
 test "a word that never separates has its marks, and a change can be both late and early"
@@ -423,21 +413,11 @@ test "a word that never separates has its marks, and a change can be both late a
       3        Talu     paragoge   a.te                                        a.te
 
     """
-  with_tool(() => {
-    expect run_command("--trace salt", input: language + events) == CommandResult { stdout }
-  })
+  expect_output("--trace salt", language + events, stdout)
 }
 
 test "a loan is traced in each dialect that inherits it" with scenarios {
-  stdout = """
-    su.ka.te 'sugar' in Hill
-      century   dialect  change    sequential           simultaneous
-      1         Talu     lenition  - (before the loan)  - (before the loan)
-      2         Hill     apocope   - (before the loan)  - (before the loan)
-      2 (loan)  Hill               su.ka.te             su.ka.te
-      2         Hill     syncope   suk.te               suk.te
-      2         Hill     raising   suk.ti               suk.ti
-
+  in_peak = """
     su.ka.te 'sugar' in Peak
       century   dialect  change          sequential             simultaneous
       1         Talu     lenition        - (before the loan)    - (before the loan)
@@ -448,9 +428,7 @@ test "a loan is traced in each dialect that inherits it" with scenarios {
         * syncope blocked spirantization: su.ka.te > suk.te
 
     """
-  with_tool(() => {
-    expect run_command("--trace sugar", input: sugar) == CommandResult { stdout }
-  })
+  expect_output("--trace sugar", sugar, "{sugar_in_hill}\n{in_peak}")
 }
 
 test "a change that lost names the first-written winner" with scenarios {
@@ -472,9 +450,7 @@ test "a change that lost names the first-written winner" with scenarios {
         * voicing overlapped assibilation: ta > da
 
     """
-  with_tool(() => {
-    expect run_command("--trace father", input: language + events) == CommandResult { stdout }
-  })
+  expect_output("--trace father", language + events, stdout)
 }
 
 test "a century that ends as it began has no separation, and reasons cross centuries"
@@ -492,10 +468,7 @@ test "a century that ends as it began has no separation, and reasons cross centu
         * raising blocked lowering: ku.pa > ku.po
 
     """
-  with_tool(() => {
-    expect run_command("--trace cup --dialect Talu", input: wolf_and_cup)
-      == CommandResult { stdout }
-  })
+  expect_output("--trace cup --dialect Talu", wolf_and_cup, stdout)
 }
 
 test "a separation is on its century's last turn, and other words may be too long" with scenarios {
@@ -516,9 +489,7 @@ test "a separation is on its century's last turn, and other words may be too lon
       2 (loan)  Talu             sal         sal
 
     """
-  with_tool(() => {
-    expect run_command(`--trace "sea salt"`, input: humming) == CommandResult { stdout }
-  })
+  expect_output(`--trace "sea salt"`, humming, stdout)
 }
 
 test "a word is listed without the signs that it was typed with" with scenarios {
@@ -542,9 +513,7 @@ test "a word is listed without the signs that it was typed with" with scenarios 
     Talu  son.tra   river
 
     """
-  with_tool(() => {
-    expect run_command("--words sequential", input: language + events) == CommandResult { stdout }
-  })
+  expect_output("--words sequential", language + events, stdout)
 }
 
 test "words and loans are compared without their signs" with scenarios {
@@ -576,9 +545,7 @@ test "words and loans are compared without their signs" with scenarios {
         * apocope enabled devoicing: su.ka.de > su.kad
 
     """
-  with_tool(() => {
-    expect run_command("", input: language + events) == CommandResult { stdout }
-  })
+  expect_output("", language + events, stdout)
 }
 
 test "syllables are divided by the usual rule, wherever the dots were typed" with scenarios {
@@ -597,9 +564,7 @@ test "syllables are divided by the usual rule, wherever the dots were typed" wit
     Talu  ah.ta    deed
 
     """
-  with_tool(() => {
-    expect run_command("--words simultaneous", input: language + events) == CommandResult { stdout }
-  })
+  expect_output("--words simultaneous", language + events, stdout)
 }
 
 test "a traced loan loses its signs, and its gloss keeps them" with scenarios {
@@ -620,38 +585,17 @@ test "a traced loan loses its signs, and its gloss keeps them" with scenarios {
       2         Talu     apocope   su.kat               su.kat
 
     """
-  with_tool(() => {
-    expect run_command(`--trace "*sugar (n.)"`, input: language + events)
-      == CommandResult { stdout }
-  })
-}
-
-fn misspelled(line: Int, spelling: Str) -> CommandResult {
-  stderr = "soundstep: line {line}: '{spelling}' isn't made of the declared sounds\n"
-  CommandResult { exit_code: 1, stderr }
+  expect_output(`--trace "*sugar (n.)"`, language + events, stdout)
 }
 
 test "a spelling that's refused is quoted as it was typed" with scenarios {
-  only_signs = language + "word lupe wolf\nword *ˈ. nothing\n"
-  later_star = language + "word *lu.pe wolf\nword ka*ta house\n"
-  undeclared = language + "word ˈlu.pe wolf\ncentury 1\nborrow Talu *ˈzu.ka sugar\n"
-  dotted_onset = language.replace("tr dr", "tr .dr") + "word lu.pe wolf\n"
-  with_tool(() => {
-    expect run_command("", input: only_signs) == misspelled(9, "*ˈ.")
-    expect run_command("", input: later_star) == misspelled(9, "ka*ta")
-    expect run_command("", input: undeclared) == misspelled(10, "*ˈzu.ka")
-    expect run_command("", input: dotted_onset) == misspelled(6, ".dr")
-  })
-}
-
-// A mistake in a history is refused in the same way, whatever the options.
-fn expect_mistake(input: Str, line: Int, message: Str) {
-  with_tool(() => {
-    for options in ["", "--words sequential", "--words simultaneous", "--trace father"] {
-      expect run_command(options, input: input)
-        == CommandResult { exit_code: 1, stderr: "soundstep: line {line}: {message}\n" }
-    }
-  })
+  (history, line, spelling) = each(
+    (language + "word lupe wolf\nword *ˈ. nothing\n", 9, "*ˈ."),
+    (language + "word *lu.pe wolf\nword ka*ta house\n", 9, "ka*ta"),
+    (language + "word ˈlu.pe wolf\ncentury 1\nborrow Talu *ˈzu.ka sugar\n", 10, "*ˈzu.ka"),
+    (language.replace("tr dr", "tr .dr") + "word lu.pe wolf\n", 6, ".dr"),
+  )
+  expect_mistake(history, line, "'{spelling}' isn't made of the declared sounds")
 }
 
 test "a dictionary's stress is refused where stress is part of a sound" with scenarios {
@@ -699,17 +643,8 @@ test "a change that looks past the word's edge is refused" with scenarios {
 }
 
 test "--words refuses a word that keeps doubling in the chosen mode" with scenarios {
-  top = "{language}word sa sun\nword ata father\n"
-  doubling = "change Talu gemination: t > t t\n"
-  undone = top + for_centuries(20, "{doubling}change Talu degemination: t t > t\n")
-  with_tool(() => {
-    expect run_command("--words simultaneous", input: undone)
-      == too_long("father", 10, :simultaneous, "list")
-    expect run_command("--words sequential", input: undone)
-      == CommandResult { stdout: "Talu  sa    sun\nTalu  a.ta  father\n" }
-    expect run_command("--words sequential", input: top + for_centuries(1, doubling.repeat(40)))
-      == too_long("father", 1, :sequential, "list")
-  })
+  expect_too_long("--words simultaneous", doubling_in(:simultaneous), "father", 10, :simultaneous)
+  expect_too_long("--words sequential", doubling_in(:sequential), "father", 1, :sequential)
 }
 
 test "a history that only comes close to each slip is accepted" with scenarios {
@@ -736,9 +671,7 @@ test "a history that only comes close to each slip is accepted" with scenarios {
     Talu  e.t-s-r-e  river
 
     """
-  with_tool(() => {
-    expect run_command("--words sequential", input: input) == CommandResult { stdout }
-  })
+  expect_output("--words sequential", input, stdout)
 }
 
 test "the earliest separation comes first, even before century 0 and if it heals" with scenarios {
@@ -771,9 +704,7 @@ test "the earliest separation comes first, even before century 0 and if it heals
         * apocope enabled devoicing: a.de > ad
 
     """
-  with_tool(() => {
-    expect run_command("", input: language + events) == CommandResult { stdout }
-  })
+  expect_output("", language + events, stdout)
 }
 
 test "simultaneous changes swap sounds and compete for places, and a lost word can come back"
@@ -805,9 +736,7 @@ test "simultaneous changes swap sounds and compete for places, and a lost word c
     Coast  h      go
 
     """
-  with_tool(() => {
-    expect run_command("--words simultaneous", input: language + events) == CommandResult { stdout }
-  })
+  expect_output("--words simultaneous", language + events, stdout)
 }
 
 test "a sign keeps two sounds apart, as a hyphen does" with scenarios {
@@ -829,9 +758,7 @@ test "a sign keeps two sounds apart, as a hyphen does" with scenarios {
     Talu  t-h-a  four
 
     """
-  with_tool(() => {
-    expect run_command("--words sequential", input: input) == CommandResult { stdout }
-  })
+  expect_output("--words sequential", input, stdout)
 }
 
 test "a gloss that begins with a hyphen is traced, from a file as Windows saves it" with scenarios {
@@ -844,10 +771,7 @@ test "a gloss that begins with a hyphen is traced, from a file as Windows saves 
       1        Talu     lenition  a.de        a.de
 
     """
-  with_tool(() => {
-    scenarios.write_file("talu.history", saved)
-    expect run_command("talu.history --trace=-ness") == CommandResult { stdout }
-  })
+  expect_output("history --trace=-ness", saved, stdout)
 }
 
 test "a word that's typed too long has until the first turn's end, or its century's"
@@ -858,12 +782,8 @@ test "a word that's typed too long has until the first turn's end, or its centur
     change Talu raising: a > e
     change Talu apocope: e > 0 / _ #
     """
-  with_tool(() => {
-    expect run_command("--words simultaneous", input: language + events)
-      == CommandResult { stdout: "Talu  {"t".repeat(1000)}  hush\n" }
-    expect run_command("--words sequential", input: language + events)
-      == too_long("hush", 1, :sequential, "list")
-  })
+  expect_output("--words simultaneous", language + events, "Talu  {"t".repeat(1000)}  hush\n")
+  expect_too_long("--words sequential", language + events, "hush", 1, :sequential)
 }
 
 test "the refusal names the first word, and the mode in which it got too long first"
@@ -873,7 +793,5 @@ test "the refusal names the first word, and the mode in which it got too long fi
   events = "word t hush\nword d hum\n"
     + for_centuries(4, undone + "change Talu humming: d >{" d".repeat(10)}\n".repeat(4))
     + "century 5\nchange Talu growth: t >{" t".repeat(1001)}\n"
-  with_tool(() => {
-    expect run_command("", input: language + events) == too_long("hush", 4, :simultaneous)
-  })
+  expect_too_long("", language + events, "hush", 4, :simultaneous)
 }
