@@ -1,13 +1,11 @@
 #!/usr/bin/env python3
 """Pins down what the old module does, with answers that were worked out by hand."""
 
-import pathlib
 import sys
 import unittest
 
 sys.dont_write_bytecode = True
-sys.path.insert(0, str(pathlib.Path(__file__).resolve().parent.parent / "old"))
-import langsim
+from support.old import langsim
 
 SOUNDS = "vowels a e i\nconsonants p t k b d g s r h th\nonsets tr str\nlanguage Old\n"
 

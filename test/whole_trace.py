@@ -10,13 +10,12 @@ import re
 import sys
 
 sys.dont_write_bytecode = True
-from long_words import follow, history_near_limit, refusal
-from same_as_old import langsim, random_history, run_program, vocabulary
-from whole_report import (
-    Lineage, at_once, branching_history, crowded_history, in_turn, overlaps, printed_lines, read, spell, true_marks,
-)
+from support.comparison import Lineage
+from support.histories import branching_history, crowded_history, history_near_limit, random_history
+from support.marks import true_marks
+from support.model import MODES, at_once, in_turn, overlaps, phonology_of, read, run_within_limit, spell
+from support.program import printed_lines, refusal, run_program, vocabulary
 
-MODES = ["sequential", "simultaneous"]
 Form = collections.namedtuple("Form", "sounds maker")
 
 
@@ -109,7 +108,7 @@ def check_trace(history, phonology, gloss, dialect=None):
     traced = [(name, word) for name in words for word in words[name] if word.gloss == gloss and dialect in (None, name)]
     options = ["--trace", gloss] + (["--dialect", dialect] if dialect else [])
     for name, word in traced:
-        if excesses := [(century, mode) for mode in MODES if (century := follow(word, mode)[0]) is not None]:
+        if excesses := [(century, mode) for mode in MODES if (century := run_within_limit(word, mode)[0]) is not None]:
             century, mode = min(excesses)
             assert refusal(history, *options) == (str(century), mode, gloss, name), history
             return "refused"
@@ -147,20 +146,16 @@ def check_agreement(history, traces):
             assert last[f"'{gloss}' in {dialect}"][at] == spelling, (gloss, history)
 
 
-def top_of(history):
-    return langsim.run(history.partition("\ncentury")[0]).phonology
-
-
 def check_each_gloss(history):
     glosses = re.findall(r"^(?:word|borrow \S+) \S+ (.*)$", history, re.MULTILINE)
-    return [check_trace(history, top_of(history), gloss) for gloss in glosses]
+    return [check_trace(history, phonology_of(history), gloss) for gloss in glosses]
 
 
 def check_as_one_gloss(history):
     """Gives every word the same gloss, so that one run traces them all."""
     history = re.sub(r"^((?:word|borrow \S+) \S+) .*$", r"\1 the same", history, flags=re.MULTILINE)
     last_dialect = re.findall(r"^(?:language|split) (\S+)", history, re.MULTILINE)[-1]
-    return [check_trace(history, top_of(history), "the same", dialect) for dialect in [None, last_dialect]]
+    return [check_trace(history, phonology_of(history), "the same", dialect) for dialect in [None, last_dialect]]
 
 
 if __name__ == "__main__":
