@@ -39,21 +39,34 @@ def random_rule(rng):
     return f"{rewrite} / {rng.choice(sides + ['# C'])} _ {rng.choice(sides + ['C #'])}"
 
 
+def random_events(rng, centuries, count, split_chance, word, rule, pair=()):
+    """Yields the lines of these centuries, each with `count()` splits, loans and changes.
+
+    `word()` draws a loan, and `rule()` a change. Any `pair` of changes is sometimes written together.
+    """
+    dialects = ["D0"]
+    for century in centuries:
+        yield f"century {century}"
+        for n in range(count()):
+            dialect, roll = rng.choice(dialects), rng.random()
+            if roll < split_chance:
+                dialects.append(f"D{len(dialects)}")
+                yield f"split {dialects[-1]} from {dialect}"
+            elif roll < 0.25:
+                yield f"borrow {dialect} {word()} loan {century}.{n}"
+            elif pair and roll < 0.45:
+                yield from (f"change {dialect} {century}.{n}{change}" for change in pair)
+            else:
+                yield f"change {dialect} rule {century}.{n}: {rule()}"
+
+
 def random_history(seed, words, centuries):
     rng = random.Random(seed)
     lines = TOP + [f"word {random_word(rng)} word {n}" for n in range(words)]
-    dialects = ["D0"]
-    for century in range(centuries):
-        lines.append(f"century {century}")
-        for n in range(12):
-            dialect, roll = rng.choice(dialects), rng.random()
-            if roll < 0.03:
-                dialects.append(f"D{len(dialects)}")
-                lines.append(f"split {dialects[-1]} from {dialect}")
-            elif roll < 0.25:
-                lines.append(f"borrow {dialect} {random_word(rng)} loan {century}.{n}")
-            else:
-                lines.append(f"change {dialect} rule {century}.{n}: {random_rule(rng)}")
+    lines += random_events(
+        rng, range(centuries), count=lambda: 12, split_chance=0.03,
+        word=lambda: random_word(rng), rule=lambda: random_rule(rng),
+    )
     return "\n".join(lines) + "\n"
 
 
@@ -68,18 +81,10 @@ def crowded_history(seed):
     ]
     lines = ["vowels a e", "consonants t r", "onsets tr", "language D0"]
     lines += [f"word {word()} word {n}" for n in range(6)]
-    dialects = ["D0"]
-    for century in [-2, 0, 1, 10]:
-        lines.append(f"century {century}")
-        for n in range(rng.randint(0, 6)):
-            dialect, roll = rng.choice(dialects), rng.random()
-            if roll < 0.1:
-                dialects.append(f"D{len(dialects)}")
-                lines.append(f"split {dialects[-1]} from {dialect}")
-            elif roll < 0.25:
-                lines.append(f"borrow {dialect} {word()} loan {century}.{n}")
-            else:
-                lines.append(f"change {dialect} rule {century}.{n}: {rng.choice(rewrites)} / {side()} _ {side()}")
+    lines += random_events(
+        rng, [-2, 0, 1, 10], count=lambda: rng.randint(0, 6), split_chance=0.1,
+        word=word, rule=lambda: f"{rng.choice(rewrites)} / {side()} _ {side()}",
+    )
     return "\n".join(lines) + "\n"
 
 
@@ -92,21 +97,12 @@ def history_near_limit(seed):
         "0 > e / _ #", "0 > t / # _",
     ]
     lines = ["vowels a e", "consonants t r s", "language D0", "word tare short", f"word {word()} long"]
-    dialects = ["D0"]
-    for century in [-1, 0, 7]:
-        lines.append(f"century {century}")
-        for n in range(rng.randint(0, 4)):
-            dialect, roll = rng.choice(dialects), rng.random()
-            if roll < 0.15:
-                dialects.append(f"D{len(dialects)}")
-                lines.append(f"split {dialects[-1]} from {dialect}")
-            elif roll < 0.25:
-                lines.append(f"borrow {dialect} {word()} loan {century}.{n}")
-            elif roll < 0.45:
-                # The first blocks the second, so the word grows only in simultaneous mode.
-                lines += [f"change {dialect} {century}.{n}{rule}" for rule in ["a: V > r", "b: 0 > e / V _"]]
-            else:
-                lines.append(f"change {dialect} rule {century}.{n}: {rng.choice(rules)}")
+    lines += random_events(
+        rng, [-1, 0, 7], count=lambda: rng.randint(0, 4), split_chance=0.15,
+        word=word, rule=lambda: rng.choice(rules),
+        # The first blocks the second, so the word grows only in simultaneous mode.
+        pair=["a: V > r", "b: 0 > e / V _"],
+    )
     return "\n".join(lines) + "\n"
 
 
