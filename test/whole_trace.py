@@ -14,7 +14,7 @@ from support.comparison import Lineage
 from support.histories import branching_history, crowded_history, history_near_limit, random_history
 from support.marks import true_marks
 from support.model import MODES, at_once, in_turn, overlaps, phonology_of, read, run_within_limit, spell
-from support.program import printed_lines, refusal, run_program, vocabulary
+from support.program import check_lines, printed_lines, refusal, run_program, vocabulary
 
 Form = collections.namedtuple("Form", "sounds maker")
 
@@ -74,15 +74,15 @@ def column(phonology, word, mode):
 
 def expected_table(phonology, names, word):
     """Returns the cells of each line, and the marks that may come under it."""
+    # A trace has the comparison's title and first row, and its notes are in the same centuries.
     compared = Lineage(phonology, names, word)
-    notes = {int(row[0]): row[4] for row, _ in compared.lines[4:] if len(row) == 5}
     row_of = lambda change, *cells: [str(change.century), change.dialect, change.name, *cells]
     missed = [change for change in word.earlier if fits(change, word.sounds)]
     lines = [
-        compared.lines[1],
+        compared.title_line,
         (["century", "dialect", "change", *MODES], []),
         *((row_of(change, "- (before the loan)", "- (before the loan)"), []) for change in missed),
-        compared.lines[3],
+        compared.arrival_line,
     ]
     (one, one_form), (other, other_form) = (column(phonology, word, mode) for mode in MODES)
     form, differed = word.sounds, False
@@ -95,7 +95,7 @@ def expected_table(phonology, names, word):
                 if differs != differed:
                     turns["<- separate" if differs else "<- rejoin"] = rows[-1]
                 differed = differs
-        if note := notes.get(changes[0].century):
+        if note := compared.notes.get(changes[0].century):
             turns[note].append(note)
         form, steps = in_turn(changes, form)
         lines += [(row, true_marks(phonology, changes, steps) if row is rows[-1] else []) for row in rows]
@@ -115,11 +115,7 @@ def check_trace(history, phonology, gloss, dialect=None):
 
     trace = run_program(history, *options)
     for table, (name, word) in zip(trace.split("\n\n"), traced, strict=True):
-        expected = expected_table(phonology, names[name], word)
-        for (cells, marks), (expected_cells, true) in zip(printed_lines(table), expected, strict=True):
-            true = dict(true)
-            assert cells == expected_cells, (cells, expected_cells, history)
-            assert set(filter(true.get, true)) <= set(marks) <= set(true), (marks, true, history)
+        check_lines(table, expected_table(phonology, names[name], word), history)
     return trace
 
 

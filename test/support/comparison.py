@@ -2,7 +2,7 @@
 
 from .marks import true_marks
 from .model import MODES, at_once, in_turn, name_in, phonology_of, read, spell
-from .program import printed_lines, run_program, vocabulary
+from .program import check_lines, printed_lines, run_program, vocabulary
 
 
 def outcome(phonology, word, applied):
@@ -11,18 +11,15 @@ def outcome(phonology, word, applied):
 
 
 class Lineage:
-    """`lines` has the cells of each line that's printed, and the marks that may come under it."""
+    """One word's table. `notes` maps a century to its "<- separate" or "<- rejoin"."""
 
     def __init__(self, phonology, names, word):
         start = spell(phonology, word.sounds)
         arrival = "start" if word.arrival is None else f"{word.arrival} (loan)"
         self.names, self.title, self.separation = names, f"{start} '{word.gloss}'", None
-        self.lines = [
-            ([""], []),
-            ([f"{self.title} in {names[-1][1]}"], []),
-            (["century", "dialect", "sequential", "simultaneous"], []),
-            ([arrival, word.first_dialect, start, start], []),
-        ]
+        self.title_line = ([f"{self.title} in {names[-1][1]}"], [])
+        self.arrival_line = ([arrival, word.first_dialect, start, start], [])
+        self.century_lines, self.notes = [], {}
         one = other = word.sounds
         for century in sorted({change.century for change in word.changes}):
             changes = [change for change in word.changes if change.century == century]
@@ -37,14 +34,20 @@ class Lineage:
                 outcome(phonology, other, applied),
             ]
             if differed != (one != other):
-                row.append("<- rejoin" if differed else "<- separate")
+                self.notes[century] = "<- rejoin" if differed else "<- separate"
+                row.append(self.notes[century])
             if one != other and self.separation is None:
                 self.separation = century
-            self.lines.append((row, true_marks(phonology, changes, steps)))
+            self.century_lines.append((row, true_marks(phonology, changes, steps)))
         self.final = {
             mode: [names[-1][1], spell(phonology, form), word.gloss]
             for mode, form in [("sequential", one), ("simultaneous", other)]
         }
+
+    def lines(self):
+        """Returns the cells of each line that's printed, and the marks that may come under it."""
+        blank, heading = ([""], []), (["century", "dialect", *MODES], [])
+        return [blank, self.title_line, heading, self.arrival_line, *self.century_lines]
 
 
 def expected_lines(lineages):
@@ -56,7 +59,7 @@ def expected_lines(lineages):
     return [
         ([f"The two histories separate in {where}."], []),
         ([f"Lineages that diverge: {len(diverging)} of {len(lineages)}."], []),
-        *(line for lineage in diverging for line in lineage.lines),
+        *(line for lineage in diverging for line in lineage.lines()),
     ]
 
 
@@ -69,9 +72,7 @@ def check_comparison(history):
         assert vocabulary(history, mode) == [lineage.final[mode] for lineage in lineages], history
 
     report = run_program(history)
-    for (cells, marks), (expected, true) in zip(printed_lines(report), expected_lines(lineages), strict=True):
-        true = dict(true)
-        assert cells == expected, (cells, expected, history)
-        assert set(filter(true.get, true)) <= set(marks) <= set(true), (marks, true, history)
+    check_lines(report, expected_lines(lineages), history)
+    for cells, marks in printed_lines(report):
         assert marks or cells[-1] != "<- separate", (cells, history)
     return report

@@ -23,6 +23,7 @@ def refusal(history, *options):
 
 
 def printed_lines(report):
+    """Returns the cells of each line, and the marks under it."""
     lines = []
     for line in report.splitlines():
         if line.startswith("    * "):
@@ -30,3 +31,11 @@ def printed_lines(report):
         else:
             lines.append((re.split("  +", line.strip()), []))
     return lines
+
+
+def check_lines(output, expected, history):
+    """`expected` has each line's cells and its true marks. Only those may be printed, and the owed ones must."""
+    for (cells, marks), (expected_cells, true) in zip(printed_lines(output), expected, strict=True):
+        true = dict(true)
+        assert cells == expected_cells, (cells, expected_cells, history)
+        assert set(filter(true.get, true)) <= set(marks) <= set(true), (marks, true, history)
