@@ -125,7 +125,7 @@ pub fn Change.looks_past_edge(self) -> Bool {
     or outside_after.any(context => context is :one_of(_))
 }
 
-fn fits(contexts: [Context], form: Form, start: Size) -> Bool {
+fn contexts_match(contexts: [Context], form: Form, start: Size) -> Bool {
   claim result == are_at(contexts, form, start)
 
   var at = start
@@ -175,7 +175,9 @@ pub fn Change.site_at(self, form: Form, start: Size) -> Site? {
   }
 
   context_start = try Size.of(start - @before.count(context => context is :one_of(_)))
-  if not fits(@before, form, context_start) or not fits(@after, form, end) { return none }
+  if not contexts_match(@before, form, context_start) or not contexts_match(@after, form, end) {
+    return none
+  }
 
   replaced = form.sounds[start..end]
   replacement = @replacement(replaced)

@@ -74,7 +74,7 @@ spec fn Lineage.follows_word_in(self, dialect: Dialect, limit: Int) -> Bool {
     and are_stages_of(centuries, @start, @stages, limit)
 }
 
-fn trace_word(
+fn follow_word(
   divider: Divider,
   dialect_index: Size,
   dialect: Dialect,
@@ -132,7 +132,7 @@ fn Selection.has(self, dialect: Dialect, word: Size) -> Bool {
 }
 
 // Fails at the first selected word that gets more than `limit` sounds.
-pub fn trace_all(
+pub fn follow_all(
   history: History,
   limit: Int,
   selection: Selection = Selection {},
@@ -179,7 +179,7 @@ pub fn trace_all(
       invariant every lineage in lineages { (lineage.dialect, lineage.word) < (index, word) }
 
       if not selection.has(dialect, word) { continue }
-      lineages.push(trace_word(divider, index, dialect, word, limit))
+      lineages.push(follow_word(divider, index, dialect, word, limit))
     }
   }
 

@@ -13,7 +13,7 @@ pub fn latest_form(lineage: Lineage, mode: Mode) -> read Form {
 // Returns every word at the end of a history.
 fn vocabulary(text: Str, mode: Mode) -> List<OldWord> {
   history = reader.read(text)
-  trace_all(history, no_limit).map(lineage => {
+  follow_all(history, no_limit).map(lineage => {
     dialect = history.dialects[lineage.dialect]
     gloss = dialect.words[lineage.word].gloss
     OldWord { dialect: dialect.name, gloss, sounds: latest_form(lineage, mode).sounds }
@@ -153,7 +153,7 @@ test "separations are listed from the earliest, and one that heals still counts"
     change Old devoicing: d > t / _ #
     change Old devoicing: b > p / _ #
     """
-  lineages = trace_all(reader.read("{samples.declarations}{events}"), no_limit)
+  lineages = follow_all(reader.read("{samples.declarations}{events}"), no_limit)
   expect divergences(lineages).map(found => (found.lineage, found.century))
     == [(2, 1), (3, 1), (0, 2)]
   expect latest_form(lineages[2], :sequential) == latest_form(lineages[2], :simultaneous)
@@ -172,7 +172,7 @@ test "the first separation is in the first century that ends with a difference" 
     }
   }
 
-  lineages = trace_all(reader.read(samples.history(events)), no_limit)
+  lineages = follow_all(reader.read(samples.history(events)), no_limit)
   expect divergences(lineages).first()?.century == expected
 }
 
@@ -193,9 +193,9 @@ test "a selection takes just its gloss and dialect, and only those meet the limi
     (Selection { gloss: "sea" }, "[]"),
     (Selection { gloss: "salt", dialect: "Lost" }, "[]"),
   )
-  found = trace_all(history, 5, selection).map(lineage => (lineage.dialect, lineage.word))
+  found = follow_all(history, 5, selection).map(lineage => (lineage.dialect, lineage.word))
   expect "{found}" == expected
-  expect trace_all(history, 5, Selection { gloss: "sea salt" }) fails TooLong {
+  expect follow_all(history, 5, Selection { gloss: "sea salt" }) fails TooLong {
     dialect: 1,
     word: 1,
     ..,

@@ -35,7 +35,7 @@ fn read_input(file: cli.File?) -> List<u8> {
 }
 
 fn lineages_within_limit(history: History, selection: Selection) -> List<Lineage> {
-  lineage.trace_all(history, max_sounds, selection) catch e {
+  lineage.follow_all(history, max_sounds, selection) catch e {
     fail Failure.bad_history(report.too_long(history, e, max_sounds, "compare"))
   }
 }

@@ -158,7 +158,7 @@ fn describe_trace(history: History, divider: Divider, lineage: Lineage) -> Text 
   dialect = history.dialects[lineage.dialect]
   word = dialect.words[lineage.word]
   changes = dialect.changes_for(lineage.word)
-  traced = tracing.follow(divider, dialect, lineage.word)
+  traced = tracing.make_trace(divider, dialect, lineage.word)
   start = phonology.spell(traced.start)
 
   var lines: List<Line> = [

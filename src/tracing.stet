@@ -35,7 +35,7 @@ pub data Trace {
   simultaneous: Column,
 }
 
-pub fn follow(divider: Divider, dialect: Dialect, word: Size) -> Trace {
+pub fn make_trace(divider: Divider, dialect: Dialect, word: Size) -> Trace {
   require word < dialect.words.size
   spec own = dialect.changes_for(word)
 

@@ -14,9 +14,9 @@ test "each century ends in the comparison's forms, and each column in the listed
 ) {
   history = reader.read(samples.history(events))
   listed = vocabulary.final_forms(history, mode, no_limit)
-  for compared in lineage.trace_all(history, no_limit) {
+  for compared in lineage.follow_all(history, no_limit) {
     dialect = history.dialects[compared.dialect]
-    traced = follow(history.phonology.divider(), dialect, compared.word)
+    traced = make_trace(history.phonology.divider(), dialect, compared.word)
     turns = traced.turns(mode)
     expect column.latest(traced.start, turns) == listed[compared.dialect][compared.word]
 
@@ -42,5 +42,5 @@ test "a change gets a row unless both of its cells are bare" {
     change Old too late: e > i
     """
   history = reader.read(samples.declarations + events)
-  expect follow(history.phonology.divider(), history.dialects[0], 0).rows() == [1, 2, 3, 5]
+  expect make_trace(history.phonology.divider(), history.dialects[0], 0).rows() == [1, 2, 3, 5]
 }
