@@ -1,10 +1,11 @@
-// One mode's column of a trace: what each of a word's changes made of it. A change is known here by
-// its position in the word's list of changes.
+// One mode's column of a trace: what each of a word's changes made of it, or why it didn't apply. A
+// change is known here by its position in the word's list of changes.
 import ./change { Change }
 import ./history
 import ./sequential { Step }
 import ./simultaneous { Choice }
 import ./syllables { Divider, Form }
+import ./reason { Reason }
 
 pub type Turn =
   | rewrote(Form)  // This is the word afterwards.
@@ -177,4 +178,26 @@ pub fn at_once(divider: Divider, changes: [Change], start: Form) -> List<Turn> {
   }
 
   turns
+}
+
+// Both lists have an item for each change.
+pub data Column { turns: List<Turn>, reasons: List<List<Reason>> }
+
+pub spec fn Column.is_explained(self, changes: [Change], start: Form) -> Bool {
+  @turns.size == changes.size and @reasons.size == changes.size and every at, turn in @turns {
+    reason.explain(@reasons[at], changes[at], turn, start, @turns)
+  }
+}
+
+pub fn explained(changes: [Change], start: Form, take turns: List<Turn>) -> Column {
+  proved require turns.size == changes.size and are_misses_true(changes, start, turns)
+  claim result.turns == old turns and result.is_explained(changes, start)
+
+  reasons = List.filled_by(turns.size, at => reason.find(changes, start, turns, at))
+  Column { turns, reasons }
+}
+
+// Whether the change neither rewrote the word nor has a reason.
+pub fn Column.is_bare(self, change: Size) -> Bool {
+  @turns[change] is not :rewrote(_) and @reasons[change].is_empty()
 }

@@ -1,6 +1,7 @@
 // What the command prints.
 import unicode
 import ./change { Change }
+import ./column { Column }
 import ./history { History, Word }
 import ./interaction { Mark }
 import ./lineage { Lineage }
@@ -8,7 +9,7 @@ import ./mode { Outcome, TooLong }
 import ./phonology { Phonology }
 import ./reason { Reason }
 import ./syllables { Divider, Form }
-import ./tracing { Column, Trace }
+import ./tracing { Trace }
 
 // Lists every word. `forms` has a list for each dialect.
 pub fn vocabulary(history: History, forms: [List<Form>]) -> Text {

@@ -1,32 +1,9 @@
 // Follows one word change by change, in both modes. A change is known here by its position in the
 // word's list of changes.
 import ./change { Change }
-import ./column { Turn }
+import ./column { Column }
 import ./history { Dialect }
-import ./reason { Reason }
 import ./syllables { Divider, Form }
-
-// Both lists have an item for each change.
-pub data Column { turns: List<Turn>, reasons: List<List<Reason>> }
-
-spec fn Column.is_explained(self, changes: [Change], start: Form) -> Bool {
-  @turns.size == changes.size and @reasons.size == changes.size and every at, turn in @turns {
-    reason.explain(@reasons[at], changes[at], turn, start, @turns)
-  }
-}
-
-fn explained(changes: [Change], start: Form, take turns: List<Turn>) -> Column {
-  proved require turns.size == changes.size and column.are_misses_true(changes, start, turns)
-  claim result.turns == old turns and result.is_explained(changes, start)
-
-  reasons = List.filled_by(turns.size, at => reason.find(changes, start, turns, at))
-  Column { turns, reasons }
-}
-
-// Whether the change neither rewrote the word nor has a reason.
-fn Column.is_bare(self, change: Size) -> Bool {
-  @turns[change] is not :rewrote(_) and @reasons[change].is_empty()
-}
 
 pub data Trace {
   start: Form,
@@ -56,8 +33,8 @@ pub fn make_trace(divider: Divider, dialect: Dialect, word: Size) -> Trace {
   changes = dialect.changes_for(word)
   start = divider.divide(dialect.words[word].sounds)
   before_loan = dialect.changes_before(word).filter(change => change.fits(start))
-  sequential = explained(changes, start, column.in_turn(divider, changes, start))
-  simultaneous = explained(changes, start, column.at_once(divider, changes, start))
+  sequential = column.explained(changes, start, column.in_turn(divider, changes, start))
+  simultaneous = column.explained(changes, start, column.at_once(divider, changes, start))
   Trace { start, before_loan, sequential, simultaneous }
 }
 

@@ -4,7 +4,7 @@ import ./reader
 import ./samples { Events, no_limit }
 import ./vocabulary
 
-fn Trace.turns(self, mode: Mode) -> [Turn] {
+fn Trace.turns(self, mode: Mode) -> [column.Turn] {
   if mode == :sequential { @sequential.turns } else { @simultaneous.turns }
 }
 
