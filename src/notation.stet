@@ -1,8 +1,7 @@
 // Reads the notation of a sound change, as in "{p t k} > {b d g} / V _ V".
 import ./change { Change, Context, Output }
+import ./mistake { Mistake }
 import ./phonology { Phonology }
-
-pub data Mistake { message: Text }
 
 // The names that a change can use.
 pub data Notation { phonology: Phonology, classes: Map<Text, List<Text>> = Map() }
@@ -26,7 +25,7 @@ pub fn Notation.expand(self, names: [Str]) -> List<Text> {
     if @phonology.has(name) {
       sounds.push(name)
     } else {
-      sounds.extend(@class(name) else fail Mistake { message: "'{name}' isn't a sound or a class" })
+      sounds.extend(@class(name) else fail Mistake("'{name}' isn't a sound or a class"))
     }
   }
 
@@ -64,10 +63,8 @@ fn Notation.read_items(self, text: Str, side: Side) -> List<Item> {
         items.push(Item { context: if side == :before { :syllable_start } else { :syllable_end } })
       }
       "\{" => {
-        size = tokens[at + 1..].find("}") else fail Mistake { message: "a \{ isn't closed" }
-        if size == 0 {
-          fail Mistake { message: "there are no sounds between \{ and }" }
-        }
+        size = tokens[at + 1..].find("}") else fail Mistake("a \{ isn't closed")
+        if size == 0 { fail Mistake("there are no sounds between \{ and }") }
 
         members = tokens[at + 1..at + 1 + size]
         lists_class = members.any(member => @class(member) is not none)
@@ -94,13 +91,10 @@ data Slot { sounds: List<Text>, name: Name? }
 // Reads one side of the arrow.
 fn Notation.read_slots(self, text: Str) -> List<Slot> {
   if is_nothing(text.trim()) { return [] }
-  if text.is_blank() {
-    fail Mistake { message: "a side of > is empty; write 0 for nothing" }
-  }
+  if text.is_blank() { fail Mistake("a side of > is empty; write 0 for nothing") }
 
   @read_items(text, :before).map(item => {
-    :one_of(sounds) = item.context
-      else fail Mistake { message: "# and . can only come after the /" }
+    :one_of(sounds) = item.context else fail Mistake("# and . can only come after the /")
     Slot { sounds, name: item.name }
   })
 }
@@ -133,19 +127,19 @@ fn check_nothing_moves(target: [Slot], written: [Slot]) {
     }
   }
 
-  fail Mistake { message }
+  fail Mistake(message)
 }
 
 fn output(sounds: [Text], target: [Text]?) -> Output {
   if sounds is [only] { return :sound(only) }
   if target is not some(partners) or partners.size != sounds.size {
-    fail Mistake { message: "a class after > needs one of its size at the same position before >" }
+    fail Mistake("a class after > needs one of its size at the same position before >")
   }
 
   var pairs = Map<Text, Text>()
   for at, partner in partners {
     if pairs.get_or_insert(partner, sounds[at]) != sounds[at] {
-      fail Mistake { message: "'{partner}' would become two different sounds" }
+      fail Mistake("'{partner}' would become two different sounds")
     }
   }
 
@@ -154,9 +148,9 @@ fn output(sounds: [Text], target: [Text]?) -> Output {
 
 pub fn Notation.read_change(self, name: Str, dialect: Str, century: Int, text: Str) -> Change {
   (rewrite, environment) = text.cut('/')
-  (left, some(right)) = rewrite.cut('>') else fail Mistake { message: "a change needs a >" }
-  (before, some(after)) = (environment else "_").cut('_')
-    else fail Mistake { message: "an environment needs a _" }
+  (left, some(right)) = rewrite.cut('>') else fail Mistake("a change needs a >")
+  (before, some(after)) =
+    (environment else "_").cut('_') else fail Mistake("an environment needs a _")
 
   target = @read_slots(left)
   written = @read_slots(right)
@@ -167,7 +161,7 @@ pub fn Notation.read_change(self, name: Str, dialect: Str, century: Int, text: S
     outputs.push(output(slot.sounds, target.get(at).map(partner => partner.sounds[..])))
   }
 
-  if target.is_empty() and outputs.is_empty() { fail Mistake { message: "0 > 0 changes nothing" } }
+  if target.is_empty() and outputs.is_empty() { fail Mistake("0 > 0 changes nothing") }
 
   change = Change {
     name,
@@ -180,7 +174,7 @@ pub fn Notation.read_change(self, name: Str, dialect: Str, century: Int, text: S
   }
 
   if change.looks_past_edge() {
-    fail Mistake { message: "the environment looks past a #, but a change sees only one word" }
+    fail Mistake("the environment looks past a #, but a change sees only one word")
   }
 
   change

@@ -1,12 +1,11 @@
 // Reads a history file. README.md describes its lines.
 import unicode
 import ./history { History }
-import ./notation { Mistake, Notation }
+import ./mistake { Mistake }
+import ./notation { Notation }
 import ./phonology { Phonology }
 
 pub data BadHistory { line: Int, message: Text }
-
-fn mistake(take message: Text) -> Mistake { Mistake { message } }
 
 table usage(keyword: Str) -> Str? {
   "vowels"     => "vowels SOUND..."
@@ -23,7 +22,7 @@ table usage(keyword: Str) -> Str? {
 }
 
 fn misshapen(keyword: Str) -> Mistake {
-  mistake(
+  Mistake(
     if usage(keyword) is some(shape) {
       "expected: {shape}"
     } else {
@@ -39,16 +38,16 @@ fn is_declaration(keyword: Str) -> Bool {
 fn check_new_name(names: Notation, name: Str) {
   if notation.is_nothing(name)
       or name.bytes.any(byte => byte == '-' or notation.punctuation.has(byte)) {
-    fail mistake("'{name}' can't name a sound or a class")
+    fail Mistake("'{name}' can't name a sound or a class")
   }
 
   if names.phonology.has(name) or names.class(name) is not none {
-    fail mistake("'{name}' is already a sound or a class")
+    fail Mistake("'{name}' is already a sound or a class")
   }
 }
 
 fn misspelled(spelling: Str) -> Mistake {
-  mistake("'{spelling}' isn't made of the declared sounds")
+  Mistake("'{spelling}' isn't made of the declared sounds")
 }
 
 // A class or an onset, which was worked out from the sounds that were declared above it.
@@ -59,10 +58,10 @@ fn Dependent.check_unaffected(self, phonology: Phonology, grown: Str) {
   advice = "declare the sounds above it"
   match self {
     :class(name, members) => if members.has(grown) {
-      fail mistake("the class '{name}' has already used {grown}; {advice}")
+      fail Mistake("the class '{name}' has already used {grown}; {advice}")
     }
     :onset(spelling, cluster) => if phonology.read(spelling) != cluster {
-      fail mistake("the onset '{spelling}' would be cut differently; {advice}")
+      fail Mistake("the onset '{spelling}' would be cut differently; {advice}")
     }
   }
 }
@@ -88,14 +87,14 @@ fn declare(
     ("class", [name, "=", _, ..]) => {
       check_new_name(names, name)
       sounds = names.expand(rest[2..])
-      if sounds.is_empty() { fail mistake("'{name}' has no sounds") }
+      if sounds.is_empty() { fail Mistake("'{name}' has no sounds") }
       names.classes[name] = sounds
       dependents.push(:class(name, rest[2..].map(member => "{member}")))
     }
     ("onsets", [_, ..]) => for spelling in rest {
       cluster = names.phonology.read(spelling) else fail misspelled(spelling)
       if cluster.any(sound => names.phonology.vowels.has(sound)) {
-        fail mistake("the onset '{spelling}' has a vowel in it")
+        fail Mistake("the onset '{spelling}' has a vowel in it")
       }
 
       names.phonology.onsets.push(cluster)
@@ -103,14 +102,14 @@ fn declare(
     }
     ("language", [name]) => {
       if names.phonology.vowels.is_empty() or names.phonology.consonants.is_empty() {
-        fail mistake("vowels and consonants have to be declared before the language")
+        fail Mistake("vowels and consonants have to be declared before the language")
       }
 
       return History.new(names.phonology, name)
     }
     else => {
       if is_declaration(keyword) or usage(keyword) is none { fail misshapen(keyword) }
-      fail mistake("'{keyword}' has to come after the language's line")
+      fail Mistake("'{keyword}' has to come after the language's line")
     }
   }
 
@@ -118,7 +117,7 @@ fn declare(
 }
 
 fn find_dialect(history: History, name: Str) -> Size {
-  history.find(name) else fail mistake("there's no dialect named '{name}' yet")
+  history.find(name) else fail Mistake("there's no dialect named '{name}' yet")
 }
 
 // Reads the spelling of a word or a loan.
@@ -126,7 +125,7 @@ fn read_spelling(phonology: Phonology, spelling: Str) -> List<Text> {
   sounds = phonology.read_word(spelling) else fail misspelled(spelling)
   if phonology.lost_stress(spelling, sounds) is some(sign) {
     reason = "this history writes stress as part of a sound"
-    fail mistake("'{spelling}' would lose a {sign}, but {reason}")
+    fail Mistake("'{spelling}' would lose a {sign}, but {reason}")
   }
 
   sounds
@@ -135,17 +134,17 @@ fn read_spelling(phonology: Phonology, spelling: Str) -> List<Text> {
 // Reads a line of the second part.
 fn record(edit history: History, names: Notation, keyword: Str, rest: [Str]) {
   if is_declaration(keyword) {
-    fail mistake("'{keyword}' can't come after the language's line")
+    fail Mistake("'{keyword}' can't come after the language's line")
   }
 
   if keyword is "change" | "borrow" | "split" and history.century is none {
-    fail mistake("'{keyword}' has to come after a century's line")
+    fail Mistake("'{keyword}' has to come after a century's line")
   }
 
   match (keyword, rest) {
     ("word", [spelling, _, ..]) => {
       if history.century is not none {
-        fail mistake("after the first century's line, use 'borrow'")
+        fail Mistake("after the first century's line, use 'borrow'")
       }
 
       sounds = read_spelling(names.phonology, spelling)
@@ -154,7 +153,7 @@ fn record(edit history: History, names: Notation, keyword: Str, rest: [Str]) {
     ("century", [number]) => {
       century = number.to_int() else fail misshapen(keyword)
       if not history.begin_century(century) {
-        fail mistake("each century has to be later than the one before")
+        fail Mistake("each century has to be later than the one before")
       }
     }
     ("change", [dialect, _, ..]) => {
@@ -170,7 +169,7 @@ fn record(edit history: History, names: Notation, keyword: Str, rest: [Str]) {
       history.add_word(find_dialect(history, dialect), rest[2..].join(" "), sounds)
     }
     ("split", [name, "from", parent]) => {
-      if history.find(name) is not none { fail mistake("there's already a dialect named '{name}'") }
+      if history.find(name) is not none { fail Mistake("there's already a dialect named '{name}'") }
       history.split(find_dialect(history, parent), name)
     }
     else => fail misshapen(keyword)
@@ -184,14 +183,14 @@ pub fn read(text: Str) -> History {
   for index, line in lines {
     {
       if line.char_list().any(char => char != '\t' and char.is_unsafe_to_print()) {
-        fail mistake("the line has a control character in it")
+        fail Mistake("the line has a control character in it")
       }
 
       words = unicode.words(line)
       keyword = words.first() else continue
       if keyword.starts_with("#") { continue }
       if keyword.starts_with("\u{feff}") {
-        fail mistake("the line begins with a stray byte-order mark")
+        fail Mistake("the line begins with a stray byte-order mark")
       }
 
       if edit started is some(history) {
