@@ -1,4 +1,5 @@
 // The sounds that a history declares, and how words are spelled with them.
+import ./mistake { Mistake }
 import ./syllables { Divider, Form }
 
 const stress_signs: List<Text> = ["ˈ", "ˌ"]  // For primary and secondary stress.
@@ -56,13 +57,8 @@ pub fn Phonology.read(self, spelling: Str, signs: [Text] = []) -> List<Text>? {
   sounds
 }
 
-// Reads a word as a dictionary prints it, such as *ˈlu.pe.
-pub fn Phonology.read_word(self, spelling: Str) -> List<Text>? {
-  // A word is never empty, and has only declared sounds, so a sign can't become one.
-  claim if result is some(sounds) {
-    sounds.size > 0 and every sound in sounds { @has(sound) }
-  }
-
+// Cuts a spelling as a dictionary prints it, such as *ˈlu.pe.
+fn Phonology.read_without_signs(self, spelling: Str) -> List<Text>? {
   // A declared sound may itself begin with a star.
   begins_with_sound = @longest_sound_size(spelling) > 0
   @read(if begins_with_sound { spelling } else { spelling.trim_prefix("*") }, syllable_signs)
@@ -70,11 +66,41 @@ pub fn Phonology.read_word(self, spelling: Str) -> List<Text>? {
 
 // Returns a stress sign that was dropped in reading `spelling` as `sounds`, though it's part of
 // some declared sound's name.
-pub fn Phonology.lost_stress(self, spelling: Str, sounds: [Text]) -> Text? {
+fn Phonology.lost_stress(self, spelling: Str, sounds: [Text]) -> Text? {
   stress_signs.first_where(sign => {
     spelling.count(sign) > sounds.sum(sound => sound.count(sign))
       and [@vowels[..], @consonants[..]].any(names => names.any(name => name.contains(sign)))
   })
+}
+
+fn misspelled(spelling: Str) -> Mistake {
+  Mistake("'{spelling}' isn't made of the declared sounds")
+}
+
+// Reads the spelling of a word or a loan, or fails with the reason that it's refused.
+pub fn Phonology.read_word(self, spelling: Str) -> List<Text> {
+  // A word is never empty, and has only declared sounds, so a sign can't become one.
+  claim if succeeds {
+    result.size > 0 and every sound in result { @has(sound) }
+  }
+
+  sounds = @read_without_signs(spelling) else fail misspelled(spelling)
+  if @lost_stress(spelling, sounds) is some(sign) {
+    reason = "this history writes stress as part of a sound"
+    fail Mistake("'{spelling}' would lose a {sign}, but {reason}")
+  }
+
+  sounds
+}
+
+// The same for an onset, which takes no signs.
+pub fn Phonology.read_onset(self, spelling: Str) -> List<Text> {
+  cluster = @read(spelling) else fail misspelled(spelling)
+  if cluster.any(sound => @vowels.has(sound)) {
+    fail Mistake("the onset '{spelling}' has a vowel in it")
+  }
+
+  cluster
 }
 
 // Puts dots between the syllables. A syllable that would be misread, as t and h would be for th,

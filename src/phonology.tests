@@ -14,6 +14,11 @@ fn divided(spelling: Str) -> Text {
   phonology.spell(phonology.divider().divide(sounds))
 }
 
+// Whether a word is made of the declared sounds, leaving aside any stress that it would lose.
+pub fn is_made_of_sounds(phonology: Phonology, spelling: Str) -> Bool {
+  phonology.read_without_signs(spelling) is not none
+}
+
 expect sample().read("thaːt-ha") == ["th", "aː", "t", "h", "a"]
 
 test "a spelling has to be made of sounds" {
@@ -53,32 +58,32 @@ test "a word's signs are ignored" {
 }
 
 test "signs alone aren't a word" {
-  expect sample().read_word(each("", "*", ".", "ˈ", "ˌ", "*ˈ.")) is none
+  expect sample().read_without_signs(each("", "*", ".", "ˈ", "ˌ", "*ˈ.")) is none
 }
 
 test "signs don't excuse an undeclared sound, a stray hyphen or a later star" {
-  expect sample().read_word(each("*ˈpo", "'pa", "pa.∅")) is none
-  expect sample().read_word(each("*-pa", ".-pa", "pa-ˈ", "pa-.-ti")) is none
-  expect sample().read_word(each("**pa", "ˈ*pa", "pa-*ti", "pa.*ti", "pa*")) is none
+  expect sample().read_without_signs(each("*ˈpo", "'pa", "pa.∅")) is none
+  expect sample().read_without_signs(each("*-pa", ".-pa", "pa-ˈ", "pa-.-ti")) is none
+  expect sample().read_without_signs(each("**pa", "ˈ*pa", "pa-*ti", "pa.*ti", "pa*")) is none
 }
 
 test "with one letter to a sound, a spelling reads as if it had been cleaned by hand" {
   phonology = Phonology { vowels: ["a"], consonants: ["t"] }
   for spelling in samples.short_spellings() {
     cleaned = spelling.trim_prefix("*").replace(".", "").replace("ˈ", "").replace("ˌ", "")
-    expect phonology.read_word(spelling) == phonology.read(cleaned)
+    expect phonology.read_without_signs(spelling) == phonology.read(cleaned)
   }
 }
 
 test "no sound reaches across a sign" {
   sign = each(".", "ˈ", "ˌ")
-  expect sample().read_word("at{sign}ha") == ["a", "t", "h", "a"]
-  expect sample().read_word("pa{sign}ː") is none
+  expect sample().read_without_signs("at{sign}ha") == ["a", "t", "h", "a"]
+  expect sample().read_without_signs("pa{sign}ː") is none
 }
 
 test "a declared sound keeps what looks like a sign" {
   phonology = Phonology { vowels: ["a", "ˈa"], consonants: ["k", "k*", "h", "*h", "ˌ"] }
-  expect phonology.read_word("*hˈak*a") == ["*h", "ˈa", "k*", "a"]
-  expect phonology.read_word("*ˈka.ˈa") == ["k", "a", "ˈa"]
-  expect phonology.read_word("**haˌ") == ["*h", "a", "ˌ"]
+  expect phonology.read_without_signs("*hˈak*a") == ["*h", "ˈa", "k*", "a"]
+  expect phonology.read_without_signs("*ˈka.ˈa") == ["k", "a", "ˈa"]
+  expect phonology.read_without_signs("**haˌ") == ["*h", "a", "ˌ"]
 }

@@ -46,10 +46,6 @@ fn check_new_name(names: Notation, name: Str) {
   }
 }
 
-fn misspelled(spelling: Str) -> Mistake {
-  Mistake("'{spelling}' isn't made of the declared sounds")
-}
-
 // A class or an onset, which was worked out from the sounds that were declared above it.
 type Dependent = class(name: Text, members: List<Text>) | onset(spelling: Text, cluster: List<Text>)
 
@@ -92,11 +88,7 @@ fn declare(
       dependents.push(:class(name, rest[2..].map(member => "{member}")))
     }
     ("onsets", [_, ..]) => for spelling in rest {
-      cluster = names.phonology.read(spelling) else fail misspelled(spelling)
-      if cluster.any(sound => names.phonology.vowels.has(sound)) {
-        fail Mistake("the onset '{spelling}' has a vowel in it")
-      }
-
+      cluster = names.phonology.read_onset(spelling)
       names.phonology.onsets.push(cluster)
       dependents.push(:onset(spelling, cluster))
     }
@@ -120,17 +112,6 @@ fn find_dialect(history: History, name: Str) -> Size {
   history.find(name) else fail Mistake("there's no dialect named '{name}' yet")
 }
 
-// Reads the spelling of a word or a loan.
-fn read_spelling(phonology: Phonology, spelling: Str) -> List<Text> {
-  sounds = phonology.read_word(spelling) else fail misspelled(spelling)
-  if phonology.lost_stress(spelling, sounds) is some(sign) {
-    reason = "this history writes stress as part of a sound"
-    fail Mistake("'{spelling}' would lose a {sign}, but {reason}")
-  }
-
-  sounds
-}
-
 // Reads a line of the second part.
 fn record(edit history: History, names: Notation, keyword: Str, rest: [Str]) {
   if is_declaration(keyword) {
@@ -147,7 +128,7 @@ fn record(edit history: History, names: Notation, keyword: Str, rest: [Str]) {
         fail Mistake("after the first century's line, use 'borrow'")
       }
 
-      sounds = read_spelling(names.phonology, spelling)
+      sounds = names.phonology.read_word(spelling)
       history.add_word(0, rest[1..].join(" "), sounds)
     }
     ("century", [number]) => {
@@ -165,7 +146,7 @@ fn record(edit history: History, names: Notation, keyword: Str, rest: [Str]) {
       history.add_change(find_dialect(history, dialect), change)
     }
     ("borrow", [dialect, spelling, _, ..]) => {
-      sounds = read_spelling(names.phonology, spelling)
+      sounds = names.phonology.read_word(spelling)
       history.add_word(find_dialect(history, dialect), rest[2..].join(" "), sounds)
     }
     ("split", [name, "from", parent]) => {

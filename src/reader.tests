@@ -1,5 +1,6 @@
 import tasks
 import ./old_simulator { OldSimulator }
+import ./phonology { is_made_of_sounds }
 import ./samples
 
 const every_line = """
@@ -136,7 +137,7 @@ test "a word or a loan is refused just if it would lose a stress sign that some 
     lost = meaningful.char_list().filter(sign => kept.count("{sign}") != spelling.count("{sign}"))
     outcome = refusal("{start} {spelling} sun")
     quoted = "{start.lines().size}: '{spelling}'"
-    if phonology.read_word(spelling) is none {
+    if not is_made_of_sounds(phonology, spelling) {
       expect outcome == "{quoted} isn't made of the declared sounds"
     } else if lost.is_empty() {
       expect outcome == "accepted"
