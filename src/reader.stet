@@ -1,9 +1,9 @@
 // Reads a history file. README.md describes its lines.
 import unicode
+import ./declarations { Declarations }
 import ./history { History }
 import ./mistake { Mistake }
 import ./notation { Notation }
-import ./phonology { Phonology }
 
 pub data BadHistory { line: Int, message: Text }
 
@@ -35,70 +35,14 @@ fn is_declaration(keyword: Str) -> Bool {
   keyword is "vowels" | "consonants" | "class" | "onsets" | "language"
 }
 
-fn check_new_name(names: Notation, name: Str) {
-  if notation.is_nothing(name)
-      or name.bytes.any(byte => byte == '-' or notation.punctuation.has(byte)) {
-    fail Mistake("'{name}' can't name a sound or a class")
-  }
-
-  if names.phonology.has(name) or names.class(name) is not none {
-    fail Mistake("'{name}' is already a sound or a class")
-  }
-}
-
-// A class or an onset, which was worked out from the sounds that were declared above it.
-type Dependent = class(name: Text, members: List<Text>) | onset(spelling: Text, cluster: List<Text>)
-
-// `phonology` has just had a line of sounds added to the class `grown`, which is V or C.
-fn Dependent.check_unaffected(self, phonology: Phonology, grown: Str) {
-  advice = "declare the sounds above it"
-  match self {
-    :class(name, members) => if members.has(grown) {
-      fail Mistake("the class '{name}' has already used {grown}; {advice}")
-    }
-    :onset(spelling, cluster) => if phonology.read(spelling) != cluster {
-      fail Mistake("the onset '{spelling}' would be cut differently; {advice}")
-    }
-  }
-}
-
 // Reads a line of the first part. That ends with the language's line, which starts the history.
-fn declare(
-  edit names: Notation,
-  edit dependents: List<Dependent>,
-  keyword: Str,
-  rest: [Str],
-) -> History? {
+fn declare(edit declared: Declarations, keyword: Str, rest: [Str]) -> History? {
   match (keyword, rest) {
-    ("vowels" | "consonants", [_, ..]) => {
-      grown = if keyword == "vowels" { "V" } else { "C" }
-      for sound in rest {
-        check_new_name(names, sound)
-        edit sounds = if grown == "V" { names.phonology.vowels } else { names.phonology.consonants }
-        sounds.push(sound)
-      }
-
-      for dependent in dependents { dependent.check_unaffected(names.phonology, grown) }
-    }
-    ("class", [name, "=", _, ..]) => {
-      check_new_name(names, name)
-      sounds = names.expand(rest[2..])
-      if sounds.is_empty() { fail Mistake("'{name}' has no sounds") }
-      names.classes[name] = sounds
-      dependents.push(:class(name, rest[2..].map(member => "{member}")))
-    }
-    ("onsets", [_, ..]) => for spelling in rest {
-      cluster = names.phonology.read_onset(spelling)
-      names.phonology.onsets.push(cluster)
-      dependents.push(:onset(spelling, cluster))
-    }
-    ("language", [name]) => {
-      if names.phonology.vowels.is_empty() or names.phonology.consonants.is_empty() {
-        fail Mistake("vowels and consonants have to be declared before the language")
-      }
-
-      return History.new(names.phonology, name)
-    }
+    ("vowels", [_, ..]) => declared.add_sounds(:vowel, rest)
+    ("consonants", [_, ..]) => declared.add_sounds(:consonant, rest)
+    ("class", [name, "=", _, ..]) => declared.add_class(name, rest[2..])
+    ("onsets", [_, ..]) => for spelling in rest { declared.add_onset(spelling) }
+    ("language", [name]) => return declared.start_history(name)
     else => {
       if is_declaration(keyword) or usage(keyword) is none { fail misshapen(keyword) }
       fail Mistake("'{keyword}' has to come after the language's line")
@@ -158,8 +102,7 @@ fn record(edit history: History, names: Notation, keyword: Str, rest: [Str]) {
 }
 
 pub fn read(text: Str) -> History {
-  var names = Notation { phonology: Phonology {} }, started: History? = none
-  var dependents = List<Dependent>()
+  var declared = Declarations(), started: History? = none
   lines = text.lines()  // This drops one byte-order mark, as the old module does.
   for index, line in lines {
     {
@@ -175,9 +118,9 @@ pub fn read(text: Str) -> History {
       }
 
       if edit started is some(history) {
-        record(edit history, names, keyword, words[1..])
+        record(edit history, declared.names, keyword, words[1..])
       } else {
-        started = declare(edit names, edit dependents, keyword, words[1..])
+        started = declare(edit declared, keyword, words[1..])
       }
     } catch e {
       fail BadHistory { line: index + 1, message: e.message }

@@ -1,6 +1,6 @@
 import tasks
 import ./old_simulator { OldSimulator }
-import ./phonology { is_made_of_sounds }
+import ./phonology { Phonology, is_made_of_sounds }
 import ./samples
 
 const every_line = """
