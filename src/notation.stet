@@ -41,38 +41,39 @@ fn spaced_out(text: Str) -> Text {
   spaced
 }
 
-// An edge before the _ is where a word or a syllable starts, and one after it is where one ends.
-type Side = before | after
-
-// What an item is known by, to tell whether it changes place.
+// What a slot is known by, to tell whether it changes place.
 type Name =
   | bare(Text)  // A sound or a class that isn't inside braces.
   | set(Text)   // The sounds between braces, with a space between each two.
 
-// One part of a row. An edge has no name, and nor does a set that lists a class.
-data Item { context: Context, name: Name? = none }
+// A sound, a class or a set, which stands for one sound of a word. A set that lists a class has no
+// name.
+data Slot { sounds: List<Text>, name: Name? }
 
-fn Notation.read_items(self, text: Str, side: Side) -> List<Item> {
+// What a row is made of. Only an environment may have edges.
+type Item = slot(Slot) | word_edge | syllable_edge
+
+fn Notation.read_set(self, members: [Str]) -> Slot {
+  if members.is_empty() { fail Mistake("there are no sounds between \{ and }") }
+
+  lists_class = members.any(member => @class(member) is not none)
+  Slot { sounds: @expand(members), name: if lists_class { none } else { :set(members.join(" ")) } }
+}
+
+fn Notation.read_items(self, text: Str) -> List<Item> {
   spaced = spaced_out(text)
   tokens = spaced.words().list()
   var items = List<Item>(), at = 0
   while at < tokens.size {
     match tokens[at] {
-      "#" => items.push(Item { context: if side == :before { :word_start } else { :word_end } })
-      "." => {
-        items.push(Item { context: if side == :before { :syllable_start } else { :syllable_end } })
-      }
+      "#" => items.push(:word_edge)
+      "." => items.push(:syllable_edge)
       "\{" => {
         size = tokens[at + 1..].find("}") else fail Mistake("a \{ isn't closed")
-        if size == 0 { fail Mistake("there are no sounds between \{ and }") }
-
-        members = tokens[at + 1..at + 1 + size]
-        lists_class = members.any(member => @class(member) is not none)
-        name: Name? = if lists_class { none } else { :set(members.join(" ")) }
-        items.push(Item { context: :one_of(@expand(members)), name })
+        items.push(:slot(@read_set(tokens[at + 1..at + 1 + size])))
         at += size + 1
       }
-      else => items.push(Item { context: :one_of(@expand([tokens[at]])), name: :bare(tokens[at]) })
+      else => items.push(:slot(Slot { sounds: @expand([tokens[at]]), name: :bare(tokens[at]) }))
     }
 
     at += 1
@@ -81,21 +82,26 @@ fn Notation.read_items(self, text: Str, side: Side) -> List<Item> {
   items
 }
 
-fn Notation.read_contexts(self, text: Str, side: Side) -> List<Context> {
-  @read_items(text, side).map(item => item.context)
-}
+// An edge before the _ is where a word or a syllable starts, and one after it is where one ends.
+type Side = before | after
 
-// An item of a target or a result, where there are no edges.
-data Slot { sounds: List<Text>, name: Name? }
+// Reads one side of the _.
+fn Notation.read_contexts(self, text: Str, side: Side) -> List<Context> {
+  @read_items(text).map(item => match item {
+    :slot(slot) => Context.one_of(slot.sounds)
+    :word_edge => if side == :before { :word_start } else { :word_end }
+    :syllable_edge => if side == :before { :syllable_start } else { :syllable_end }
+  })
+}
 
 // Reads one side of the arrow.
 fn Notation.read_slots(self, text: Str) -> List<Slot> {
   if is_nothing(text.trim()) { return [] }
   if text.is_blank() { fail Mistake("a side of > is empty; write 0 for nothing") }
 
-  @read_items(text, :before).map(item => {
-    :one_of(sounds) = item.context else fail Mistake("# and . can only come after the /")
-    Slot { sounds, name: item.name }
+  @read_items(text).map(item => {
+    :slot(slot) = item else fail Mistake("# and . can only come after the /")
+    slot
   })
 }
 
