@@ -1,14 +1,8 @@
 // The first part of a history, which declares its sounds, classes and onsets.
 import ./history { History }
 import ./mistake { Mistake }
-import ./notation { Notation }
+import ./notation { Notation, SoundKind }
 import ./phonology { Phonology }
-
-// `class` is the one that has all the sounds of that kind.
-pub table SoundKind | class: Str {
-  vowel             | "V"
-  consonant         | "C"
-}
 
 // A class or an onset, which was worked out from the sounds that were declared above it.
 type Dependent = class(name: Text, members: List<Text>) | onset(spelling: Text, cluster: List<Text>)

@@ -10,11 +10,17 @@ pub const punctuation = "#.\{}>/_"
 
 pub fn is_nothing(token: Str) -> Bool { token == "0" or token == "∅" }
 
+// `class` is the one that has all the sounds of that kind.
+pub table SoundKind | class: Str {
+  vowel             | "V"
+  consonant         | "C"
+}
+
 pub fn Notation.class(self, name: Str) -> [Text]? {
   from self
 
-  if name == "V" { return @phonology.vowels[..] }
-  if name == "C" { return @phonology.consonants[..] }
+  if name == SoundKind.vowel.class { return @phonology.vowels[..] }
+  if name == SoundKind.consonant.class { return @phonology.consonants[..] }
   (try @classes.get(name))[..]
 }
 
