@@ -161,12 +161,8 @@ fn Change.replacement(self, replaced: [Text]) -> List<Text> {
 
 // A match that would leave the sounds as they are isn't a site, so it's in no other change's way.
 pub fn Change.site_at(self, form: Form, start: Size) -> Site? {
-  claim if result is some(site) {
-    site.start == start and site.end == start + @target.size and site.end <= form.sounds.size
-  }
-
   claim (result is not none) == @applies_at(form, start)
-  claim if result is some(site) { @has_site(form, site) }
+  claim if result is some(site) { site.start == start and @has_site(form, site) }
 
   end = start + @target.size
   if end > form.sounds.size { return none }
@@ -186,11 +182,6 @@ pub fn Change.site_at(self, form: Form, start: Size) -> Site? {
 
 // Returns every site from left to right, including those that overlap.
 pub fn Change.sites(self, form: Form) -> List<Site> {
-  claim every site in result { @site_at(form, site.start) == site }
-  claim every start in 0..form.sounds.size + 1 {
-    if @site_at(form, start) is some(site) { result.has(site) }
-  }
-
   claim every site in result { @has_site(form, site) }
   claim every start in 0..form.sounds.size + 1 {
     if @applies_at(form, start) {

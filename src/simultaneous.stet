@@ -24,7 +24,8 @@ spec fn is_settled(choices: [Choice], change: Int, start: Int, end: Int) -> Bool
   }
 }
 
-// The whole rule for choosing.
+// The whole rule for choosing. No two rewrites overlap, each is one that its change would make in
+// the starting form, and a site is passed over only for one that overlaps it and outranks it.
 pub spec fn are_chosen(changes: [Change], start: Form, choices: [Choice]) -> Bool {
   are_apart(choices)
     and every choice in choices {
@@ -38,28 +39,26 @@ pub spec fn are_chosen(changes: [Change], start: Form, choices: [Choice]) -> Boo
 }
 
 pub fn choose(changes: [Change], start: Form) -> List<Choice> {
-  // No sound is rewritten twice, and no gap is filled twice.
-  claim every i in 0..result.size {
-    every j in 0..i { not result[j].site.overlaps(result[i].site) }
-  }
-
-  // Each rewrite is one that its change would make in the starting form.
-  claim every choice in result { is_site(changes, start, choice) }
-
-  // A site is passed over only for one that overlaps it and outranks it.
-  claim every index, change in changes {
-    every site in change.sites(start) { is_settled(result, index, site.start, site.end) }
-  }
-
-  // All three hold of the places where a change applies, whatever code finds those.
   claim are_chosen(changes, start, result)
+
+  // This guards against the harm in its own words, in case the rule on overlaps is wrong: no sound
+  // is rewritten twice, and no gap is filled twice.
+  claim every i in 0..result.size {
+    every j in 0..i {
+      one = result[j].site
+      other = result[i].site
+
+      (one.start != other.start or one.end != other.end)
+        and every sound in one.start..one.end { sound < other.start or other.end <= sound }
+    }
+  }
 
   var chosen = List<Choice>()
   for index, change in changes {
     sites = change.sites(start)
     for at, site in sites {
       invariant every choice in chosen {
-        choice.change <= index and is_site(changes, start, choice)
+        choice.change <= index and changes[choice.change].has_site(start, choice.site)
       }
 
       invariant every choice in chosen {
@@ -75,11 +74,6 @@ pub fn choose(changes: [Change], start: Form) -> List<Choice> {
   }
 
   chosen
-}
-
-spec fn is_site(changes: [Change], start: Form, choice: Choice) -> Bool {
-  choice.change < changes.size
-    and changes[choice.change].site_at(start, choice.site.start) == choice.site
 }
 
 // To say what a word becomes, it's laid out as a row of cells. The even ones are its gaps, and the
