@@ -1,29 +1,42 @@
 # Sound Changes in Step
 
-`soundstep` runs the history of an invented language twice, and finds the century and the word at
-which the two runs separate.
+`soundstep` is for a historical linguistics class that evolves an invented language. You write the
+language's *history*: its words, and then its sound changes, loans and dialects, century by century.
+The program runs that history in two modes, and finds the century and the word at which they separate.
 
 - **Sequential** mode applies each change in turn, from left to right, and every rewrite sees the
   ones before it. That's what the class's old Python module, old/langsim.py, does.
 - **Simultaneous** mode matches all of a century's changes against the word as it was when the
-  century began, and applies them at once.
+  century began, and applies them at once. If two rewrites want the same sound, or the same gap between
+  sounds, the change that's written first gets it, and then the leftmost place does.
 
-The rewriting is in Stet. Syllables are still divided by the old module, which runs in a sandbox.
+## A first history
+This is examples/wolf.history. In century 1, `p` becomes `b` between vowels. In century 2, a final `e`
+is lost, and a final `b` becomes `p`.
 
-## Running it
-Building needs Python 3.11 and a C compiler. Keep the folder soundstep.foreign beside the program.
+    vowels a e u
+    consonants l p b
+    language Talu
+    word lupe wolf
+    word pala stone
+
+    century 1
+    change Talu lenition: p > b / V _ V
+
+    century 2
+    change Talu apocope: e > 0 / _ #
+    change Talu devoicing: b > p / _ #
+
+Build the program and run it from the project's top folder. Building needs Stet, Python 3.11 and a C
+compiler. If you move the program, keep the folder soundstep.foreign beside it.
 
     stet build -o tmp/soundstep
-    tmp/soundstep examples/talu.history                       # compares the two modes
-    tmp/soundstep examples/talu.history --words sequential    # lists the final vocabulary
-    tmp/soundstep --words simultaneous < examples/talu.history
-    tmp/soundstep examples/talu.history --trace wolf          # follows a word, change by change
-    python3 old/langsim.py examples/talu.history              # runs the old module alone
+    tmp/soundstep examples/wolf.history
 
-The comparison begins like this, and examples/talu.report has the rest.
+It prints this *comparison*, with dots between the syllables.
 
     The two histories separate in century 2, at lu.pe 'wolf' in Talu.
-    Lineages that diverge: 5 of 21.
+    Lineages that diverge: 1 of 2.
 
     lu.pe 'wolf' in Talu
       century  dialect  sequential                simultaneous
@@ -31,20 +44,69 @@ The comparison begins like this, and examples/talu.report has the rest.
       1        Talu     lu.be (lenition)          lu.be (lenition)
       2        Talu     lup (apocope, devoicing)  lub (apocope)     <- separate
         * apocope enabled devoicing: lu.be > lub
-      5        Talu     lup                       lup (devoicing)   <- rejoin
 
-A line with a `*` shows a rewrite in the sequential run that mattered to a later one in its century.
-It **enabled** a change (feeding), **blocked** one (bleeding), or **overlapped** one, which then
-rewrote some of the same stretch again.
+In sequential mode, apocope leaves `b` at the end of the word, where devoicing finds it. In simultaneous
+mode, devoicing sees only `lu.be`, so it doesn't apply.
 
-The comparison refuses a history in which any word has more than 1,000 sounds at the end of a change's
-turn in sequential mode, or after a century's changes in simultaneous mode. It then prints only a
-message with the word's gloss, the century and the mode. A trace does the same, for the words that it
-traces, and so does `--words`, for the chosen mode only.
+A *lineage* is one word of one dialect, followed through both modes. Each lineage that diverges has a
+table, so 'stone' has none. If its two forms agree again later, that row says `<- rejoin`.
 
-The exit code is 0 whether or not the runs separate, 1 for a mistake in the history or a word that's
-too long, 2 for a wrong option, unreadable input or a trace that matches no word, and 3 if the output
-was lost. A closed pipe gives 141.
+A line with a `*` is a *mark*. It shows a rewrite in the sequential run that mattered to a later one in
+its century. It **enabled** a change (feeding), **blocked** one (bleeding), or **overlapped** one, which
+then rewrote some of the same stretch again.
+
+## Other ways to run it
+examples/talu.history is a longer history, with a loan and three dialects. Its comparison is in
+examples/talu.report.
+
+    tmp/soundstep examples/talu.history --words sequential        # lists the final vocabulary
+    tmp/soundstep --words simultaneous < examples/talu.history    # reads standard input
+    tmp/soundstep examples/talu.history --trace wolf              # follows a word, change by change
+    python3 old/langsim.py examples/talu.history                  # runs the old module alone
+
+| Exit code | What it means |
+|-|-|
+| 0 | The answer was printed, whether or not the modes separate. |
+| 1 | The history has a mistake, or a word gets too long. |
+| 2 | An option is wrong, the input can't be read, or a trace matches no word. |
+| 3 | The output was lost. |
+| 141 | The output went to a pipe that was closed. |
+
+## Writing a history
+A history is UTF-8 text, and things happen in the order that they're written. A line that begins
+with `#` is a comment. The first four kinds of line come before `language`, and the rest after it.
+
+| Line | What it does |
+|-|-|
+| `vowels a e aː` | Declares vowels, which make up the class `V`. |
+| `consonants p t tʃ` | Declares consonants, which make up the class `C`. |
+| `class Stop = p t k` | Names a row of sounds or earlier classes. |
+| `onsets pr tr` | Lets these clusters begin a syllable, as any one consonant can. |
+| `language Talu` | Names the original language. |
+| `word lupe wolf` | Adds a word and its gloss, before the first century. |
+| `century 2` | Begins a century, which has to be later than the last. It may be negative. |
+| `change Talu apocope: e > 0 / _ #` | Applies a named change in one dialect. |
+| `borrow Talu sukate sugar` | Adds a word to one dialect. |
+| `split Coast from Talu` | Starts a dialect as a copy of another, which goes on too. |
+
+A spelling is cut into the longest sounds that fit, and a hyphen keeps two apart, as in `t-ʃa`.
+
+## Writing a change
+A change is `TARGET > RESULT / BEFORE _ AFTER`. The part from the `/` on is its *environment*, in which
+the `_` stands for the target. Each part is a row of sounds, classes and sets such as `{p t k}`, with
+spaces between them.
+
+| Change | What it shows |
+|-|-|
+| `a > e` | With no environment, every `a` becomes `e`. |
+| `t > d / V _ V` | A class stands for any of its sounds, so `t` becomes `d` between vowels. |
+| `e > 0 / _ #` | `0` or `∅` is nothing, and `#` is a word's edge, so a final `e` is lost. |
+| `0 > e / # _ s C` | An empty target inserts, here before an initial `s` and a consonant. |
+| `k > h / _ .` | `.` is a syllable's edge, so `k` becomes `h` at the end of a syllable. |
+| `{p t k} > {b d g}` | A class or a set in the result pairs up, sound by sound, with the one at the same position in the target. |
+| `l t > t l` | Metathesis is written sound by sound, since a class or a set never moves a sound. |
+
+A word that loses all its sounds stays, as `∅`, and an insertion such as `0 > h / # _` may bring it back.
 
 ## Tracing a word
 `--trace GLOSS` prints a table for each lineage with exactly that gloss, whether or not it diverges,
@@ -80,65 +142,44 @@ starting form.
 `<- separate` and `<- rejoin` are in the same centuries as in the comparison, on the last row at which
 the columns' latest forms part or meet. A century's marks follow its last row.
 
-## Writing a history
-A history is UTF-8 text, and things happen in the order that they're written. A line that begins
-with `#` is a comment. The first four kinds of line come before `language`, and the rest after it.
-
-| Line | What it does |
-|-|-|
-| `vowels a e aː` | Declares vowels, which make up the class `V`. |
-| `consonants p t tʃ` | Declares consonants, which make up the class `C`. |
-| `class Stop = p t k` | Names a row of sounds or earlier classes. |
-| `onsets pr tr` | Lets these clusters begin a syllable, as any one consonant can. |
-| `language Talu` | Names the original language. |
-| `word lupe wolf` | Adds a word and its gloss, before the first century. |
-| `century 2` | Begins a century, which has to be later than the last. It may be negative. |
-| `change Talu apocope: e > 0 / _ #` | Applies a named change in one dialect. |
-| `borrow Talu sukate sugar` | Adds a word to one dialect. |
-| `split Coast from Talu` | Starts a dialect as a copy of another, which goes on too. |
-
-A spelling is cut into the longest sounds that fit, and a hyphen keeps two apart, as in `t-ʃa`.
-
-A class or an onset is made from the sounds declared above it. So a `vowels` line below a class that
-names `V` is a mistake, and so is a `consonants` line below one that names `C`. Either line is also a
-mistake if an onset above it would no longer be cut into the same sounds, as with `consonants ts`
-below `onsets tsr`.
-
-On a `word` or `borrow` line, a spelling may also have the signs that a dictionary prints: one `*` as
+## Copying words from a dictionary
+On a `word` or `borrow` line, a spelling may have the *signs* that a dictionary prints: one `*` as
 its first character, and the syllable dot `.` and the stress signs `ˈ` (U+02C8) and `ˌ` (U+02CC)
 anywhere. They're dropped, so `*ˈlu.pe` is the same word as `lupe`. The program divides syllables
-itself, so `lup.e` is `lu.pe` too. A spelling with nothing but signs is a mistake, and so is one with
-a stray hyphen or a `*` further in. A gloss keeps its signs.
+itself, so `lup.e` is `lu.pe` too. A gloss keeps its signs.
 
 So that every word still matches the old module, there are two exceptions:
 - A sign keeps two sounds apart, as a hyphen does. With `t`, `h` and `th` declared, `at.ha` has `t` and
-  `h`, while `a.tha` and `atha` have `th`.
+  `h`, while `a.tha` and `atha` have `th`. With only `a` and `aː` declared, `a.ː` is a mistake.
 - A declared sound may have a `*`, `ˈ` or `ˌ` in its name, and is read as that sound. If `ˈa` is a
   vowel, `tˈa` has that vowel.
 
-If any declared sound has `ˈ` in its name, the history writes stress as part of a sound, and a spelling
-from which a `ˈ` would be dropped is a mistake. The same goes, separately, for `ˌ`. So with
-`vowels a ˈa`, `ˈta.ta` is refused, while `tˈa.ta`, `ˈa.ta` and `ˌta.tˈa` are accepted.
+## What's refused
+A history with a mistake is refused with the line's number and the reason. These are the mistakes that
+you might not expect.
 
-A change is `TARGET > RESULT / BEFORE _ AFTER`, and the part from the `/` on is optional. Each part
-is a row of sounds, classes and sets such as `{p t k}`, with spaces between them. `0` or `∅` is an
-empty target or result. In the environment, `#` is a word's edge and `.` is a syllable's. A class or
-a set in the result pairs up, sound by sound, with the one at the same position in the target, as in
-`{p t k} > {b d g} / V _ V`. A word that loses all its sounds stays, as `∅`, and an insertion such as
-`0 > h / # _` may bring it back.
+- **A sound is declared too late.** A class or an onset is made from the sounds declared above it. So a
+  `vowels` line can't come below a class that names `V`, nor a `consonants` line below one that names
+  `C`. Either line is also a mistake if an onset above it would no longer be cut into the same sounds,
+  as with `consonants ts` below `onsets tsr`.
+- **A spelling has a stray sign.** It can't have nothing but signs, a stray hyphen, or a `*` further in.
+- **A spelling would lose its stress.** If any declared sound has `ˈ` in its name, the history writes
+  stress as part of a sound, and no `ˈ` may be dropped. The same goes, separately, for `ˌ`. So with
+  `vowels a ˈa`, `ˈta.ta` is refused, while `tˈa.ta`, `ˈa.ta` and `ˌta.tˈa` are accepted.
+- **An environment looks past a `#`.** A change sees only one word, so no sound, class or set may be on
+  the far side of a `#` from the `_`, as in `_ # V` or `V # t _`. Another edge may, as in `_ # .`.
+- **A class changes place,** as in `Liquid Stop > Stop Liquid` and `Stop Voiced > Voiced`. That's when
+  each side names the class at a position where the other side doesn't. It goes for any class of two or
+  more sounds, `V` and `C` included, but not for names inside braces. So
+  `Liquid Stop > {Stop} {Liquid}` asks for the pairing by position.
+- **A set changes place,** by the same rule, as in `{r l} {t k} > {t k} {r l}` and
+  `{t k} {d g} > {d g}`. A set counts if it lists no class, and two or more different sounds. Two sets
+  are the same if they list the same sounds in the same order, so `{r l} > {l r}` is an ordinary pairing.
 
-A change sees only one word. So it's a mistake to put a sound, a class or a set on the far side of a `#`
-from the `_`, as in `_ # V` or `V # t _`. Another edge may stand there, as in `_ # .`.
-
-A class or a set never moves a sound, so write metathesis sound by sound, as in `l t > t l`. A change
-that looks as if it moves a class is a mistake, as `Liquid Stop > Stop Liquid` and
-`Stop Voiced > Voiced` are. That's when each side names the class at a position where the other side
-doesn't. It goes for any class of two or more sounds, `V` and `C` included, but not for names inside
-braces. So `Liquid Stop > {Stop} {Liquid}` asks for the pairing by position.
-
-A set that changes place is a mistake by the same rule, as in `{r l} {t k} > {t k} {r l}` and
-`{t k} {d g} > {d g}`. A set counts if it lists no class, and two or more different sounds. Two sets are
-the same if they list the same sounds in the same order, so `{r l} > {l r}` is an ordinary pairing.
+There's also a **limit on length**. The comparison is refused if any word has more than 1,000 sounds at
+the end of a change's turn in sequential mode, or after a century's changes in simultaneous mode. The
+program then prints only a message with the word's gloss, the century and the mode. A trace does the
+same for the words that it traces, and `--words` does for the chosen mode only.
 
 ## What's proved, and what's tested
 The proofs cover what happens between reading a history and printing the answer, and one rule on

@@ -2,6 +2,19 @@
 import server/scenarios { run_command }
 import /src/main { expect_output, language, small_history, with_tool }
 
+const readme: [u8] = embed "../../README.md"
+const wolf: [u8] = embed "../../examples/wolf.history"
+
+test "README.md shows its first history whole, and all that it prints" with scenarios {
+  unindented = readme.utf8_lossy().replace("\n    ", "\n")
+  with_tool(wolf.utf8_lossy(), () => {
+    result = run_command("history")
+    expect result.exit_code == 0
+    expect unindented.contains("\n\n{wolf.utf8_lossy()}\n")
+    expect unindented.contains("\n\n{result.stdout}\n")
+  })
+}
+
 const talu: [u8] = embed "../../examples/talu.history"
 const talu_report: [u8] = embed "../../examples/talu.report"
 
