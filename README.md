@@ -181,84 +181,82 @@ the end of a change's turn in sequential mode, or after a century's changes in s
 program then prints only a message with the word's gloss, the century and the mode. A trace does the
 same for the words that it traces, and `--words` does for the chosen mode only.
 
-## What's proved, and what's tested
-The proofs cover what happens between reading a history and printing the answer, and one rule on
-spellings. They don't say that Python divides syllables correctly, or that a run finishes without a
-crash. A *lineage* is one word of one dialect, followed through both modes.
+## What's proved
+The rewriting is written in Stet, whose compiler proves the statements below for every history. They
+cover what happens between reading a history and printing the answer, and one rule on spellings.
+Syllables are still divided by the old module, which runs in a sandbox. The proofs don't say that it
+divides them correctly, or that a run finishes without a crash. `stet prove --thorough` checks them.
 
-**Proved**, for every history:
-- **Spellings.** An accepted spelling is read as one or more sounds, all of them declared. That they're
-  the right sounds, with none added by a sign, is only tested. So is which spellings are accepted.
-- **Words and loans.** An added word has the sounds and gloss that were given, the current century
-  and its dialect's name, and it keeps them through every split. Its dialect's other words stay as
-  they were. Its list of changes starts empty, and never has one from a century before its arrival.
-  A new change joins the list of every word of its dialect.
-- **Splits.** A new dialect starts with its parent's words and changes. Adding a change or a word to
-  one dialect leaves every other dialect exactly as it was.
-- **Lineages.** Unless the comparison is refused, every word of every dialect has exactly one. It
-  starts with the word's sounds, and goes through that word's list of changes and no others, a whole
-  century at a time and in order. Each mode goes on from its own last form, by its rules below.
-- **The limit on length.** A word that's compared is within the limit after each change in sequential
-  mode, and after each century's changes in simultaneous mode. A comparison is refused only if a word
-  does get too long, and the refusal has the first century in which that word did, and the mode.
-- **`--words`** never runs the other mode. Unless it's refused, it takes every word through its own
-  changes by the chosen mode's rules, and within that mode's limit on length. It's refused only if a
-  word does get too long in that mode, and the refusal has the first century in which that word did.
-- **Matching.** A change applies just where the word has its target, with its environment on either
-  side, unless the sounds would stay as they are. It writes its result's sounds, or their partners.
-  A change that's found to look past a word's edge could never apply to any word.
-- **Simultaneous mode** only chooses rewrites that apply to the word as the century found it, and never
-  two that share a sound or a gap. It passes one over only for an overlapping one from an earlier
-  change, or from further left in the same change. Each chosen rewrite is made once, in its place,
-  and the other sounds are kept in order.
-- **Sequential mode** gives each change its turn, from left to right, and goes on after what it has
-  just written. It makes every rewrite that this scan meets and no other, with the word divided again
+**Words, loans and splits**
+- An accepted spelling is read as one or more sounds, all of them declared.
+- A new word has the sounds and gloss that were given, the current century and its dialect's name, and
+  it keeps them through every split. Its dialect's other words stay as they were.
+- A word's own changes are just those that its dialect goes through after the word arrives.
+- A new dialect starts with its parent's words and changes. Adding a change or a word to one dialect
+  leaves every other dialect exactly as it was.
+
+**Applying changes**
+- A change applies just where the word has its target, with its environment on either side, unless the
+  sounds would stay as they are. It writes its result's sounds, or their partners.
+- A change that's found to look past a `#` could never apply to any word.
+- Sequential mode gives each change its turn, from left to right, and goes on after what it has just
+  written. It makes every rewrite that this scan meets and no other, with the word divided again
   wherever syllables matter. A change rewrites a word of n sounds at most n + 1 times.
-- **The comparison's list** has each lineage whose two forms differ at the end of some century, once,
-  and no other. So a word that differs only partway through a century isn't listed. They're in order
-  of the century in which they first differ, then of dialect and then of word.
-- **A trace's columns** start with the word's sounds, and go through that word's list of changes and
-  no others. In sequential mode, each change runs on the latest form above it. In simultaneous mode,
-  each century's rewrites are chosen from the latest form above that century, and a change's cell has
-  its own rewrites and those above it. A change gets a row exactly when it has a form or a reason in
-  either column.
-- **A trace's reasons.** Every `lost to`, `too late` and `too early` is true of its column and points
-  to the right change, and none is left out. The changes before a loan are those that its dialect had
-  been through, and a trace keeps just the ones that fit it, in order.
-- **Where a trace separates or rejoins.** If the columns agree at one end of a century and differ at the
-  other, the note goes on the last change at which they turn that way. Otherwise there's no note.
-  Finding the century's rows, and choosing between `<- separate` and `<- rejoin`, is only tested.
+- Simultaneous mode only chooses rewrites that apply to the word as the century found it, and never two
+  that share a sound or a gap. It passes one over only for an overlapping one from an earlier change,
+  or from further left in the same change. Each is made once, in its place, and the other sounds are
+  kept in order.
 
-**Only tested:**
-- That sequential mode matches the old module. It's compared word for word on generated histories,
-  on random ones of up to 1,000 words and 20 centuries, and on one with odd characters put into it.
-- That signs are dropped, and that typed dots don't move a syllable break, apart from the two
-  exceptions under "Writing a history". The tests try every spelling of up to five characters, from
-  three letters, the hyphen and the signs. Where each sound is one letter, it has to read as if it had
-  been cleaned by hand. If it's accepted, it has to match the old module, with longer sounds too.
-  Random histories with signs are also compared with the old module, syllables included.
-- Reading a history and its changes, and printing, with the spellings and the names of dialects and
-  changes. test/whole_report.py compares every printed line with a model's, on random histories. The
-  rules on loans and splits are also tested from the file to the final words, in both modes.
-- That a trace agrees with the comparison and with `--words`, on generated and random histories.
-  Which words a gloss and a dialect pick out, and that only those can be refused. Grouping a trace's
-  rows by century, and printing them with their names, notes and marks. test/whole_trace.py compares
-  every printed line with a model's, on random histories.
-- That a class or a set that changes place is refused, on every arrangement of a few classes and sets,
-  up to three a side. That a loan's first row prints the name that was kept with it.
-- That lost stress, a sound that's declared too late and a change that looks past a word's edge are
-  refused, and that what only resembles them is accepted. The tests try spellings of up to four
-  characters, every order of up to five of a dozen declarations, and environments of up to three items
-  a side.
-- That the limit is 1,000, what the refusal prints, and that it's prompt. test/long_words.py tries
-  random histories on both sides of the limit, in the comparison and with `--words`.
-- The marks. On generated changes, and in the reports of random histories, each mark has to be true:
-  its cause made that rewrite, and the other change then lost a place, or gained or kept one and
-  applied there. Every separation has to have a mark. Every loss, enabling and overlap has to be
-  marked, whatever else happened to that change. Where a change has several places in one rewritten
-  stretch, the tests leave open which became which, but each of its rewrites has to have one
-  possible past that's marked in full.
-- All of the Python, and that it's given the history's vowels and onsets.
+**The comparison and `--words`**
+- Unless the comparison is refused, every word of every dialect has exactly one lineage. It starts with
+  the word's sounds, and goes through the word's own changes, a whole century at a time and in order.
+  Each mode goes on from its own last form.
+- The comparison lists each lineage whose two forms differ at the end of some century, once, and no
+  other. They're in order of the century in which they first differ, then of dialect and then of word.
+- Unless `--words` is refused, it takes every word through its own changes in the chosen mode. It never
+  runs the other mode.
+- A word that's compared or listed is within the limit on length after each change in sequential mode,
+  and after each century's changes in simultaneous mode, in whichever modes were run.
+- A refusal for length names a word that does get too long in a mode that was run, with that mode and
+  the first century in which the word did.
 
-**Checked on every call:** the syllable breaks that Python returns are in order and inside the word,
-and a word's syllables are never used between a rewrite and its next division.
+**Traces**
+- Each column starts with the word's sounds, and goes through the word's own changes. In sequential
+  mode, each change runs on the latest form above it. In simultaneous mode, a century's rewrites are
+  chosen from the latest form above that century, and a cell has its own rewrites and those above it.
+- A change gets a row exactly when it has a form or a reason in either column.
+- Every `lost to`, `too late` and `too early` is true of its column and points to the right change, and
+  none is left out.
+- The changes before a loan are those that its dialect had been through and that fit it, in order.
+- If the columns agree at one end of a century and differ at the other, `<- separate` or `<- rejoin`
+  goes on the last change at which they turn that way. Otherwise the century has neither.
+
+Two more rules are **checked on every call**. The syllable breaks that Python returns are in order and
+inside the word, and a word's syllables are never used between a rewrite and its next division.
+
+## What's only tested
+`stet test --thorough --scripts` runs the tests in src/ and the scripts in test/.
+
+- **Sequential mode matches the old module.** They're compared word for word on random histories of up
+  to 1,000 words and 20 centuries, and on one with odd characters put into it.
+- **A history is read correctly, and the answer is printed correctly,** with the right spellings and
+  names of dialects and changes, including the borrower on a loan's first row. Every line of the
+  comparison and of `--words` is compared with a model's, on random histories. The rules on loans and
+  splits are also tested from the file to the final words.
+- **A spelling is read as the right sounds.** Its signs are dropped, and its dots move no syllable break,
+  apart from the two exceptions above. The tests try every spelling of up to five characters, from
+  three letters, the hyphen and the signs, and random histories with signs.
+- **The mistakes under "What's refused" are refused, and what only resembles them is accepted.** The tests
+  try short spellings, every order of up to five of a dozen declarations, and environments and
+  arrangements of classes and sets with up to three items a side.
+- **The limit is 1,000 sounds, and its refusal is prompt and rightly worded.** The tests try random
+  histories on both sides of the limit.
+- **Every mark is true, none is left out, and every separation has one.** They're held to a model, on
+  generated changes and random histories. Where a change has several places in one rewritten stretch,
+  the tests leave open which became which, but each of its rewrites has to have one possible past
+  that's marked in full.
+- **A trace picks out the right words, and agrees with the comparison and `--words`.** Every printed line
+  is compared with a model's, on random histories. That covers grouping the rows by century, choosing
+  between `<- separate` and `<- rejoin`, and the names and marks.
+- **The Python divides syllables correctly,** and is given the history's vowels and onsets. None of the
+  Python is proved.
