@@ -125,7 +125,8 @@ pub fn run(divider: Divider, changes: [Change], start: Form) -> Run {
 }
 
 // Returns none if the word has more than `limit` sounds at the end of some change's turn.
-pub fn run_within(divider: Divider, changes: [Change], start: Form, limit: Int) -> Run? {
+pub fn run_within(divider: Divider, changes: [Change], take word: Form, limit: Int) -> Run? {
+  spec start = old word
   claim if result is some(whole) {
     is_run(changes, start, whole.steps, whole.form)
       and whole.form.is_divided()
@@ -138,7 +139,7 @@ pub fn run_within(divider: Divider, changes: [Change], start: Form, limit: Int) 
     whole.form == start
   }
 
-  var steps = List<Step>(), form = copy start
+  var steps = List<Step>(), form = word
   for index, change in changes {
     // No rewrite was added or skipped.
     invariant leads_to(changes, start.sounds, steps, form.sounds)
